@@ -1,0 +1,18 @@
+# Notes
+
+## Open questions about the spec
+- **What if the table lets an adult supervise fewer older children than younger ones?** The spec
+  says that the youngest child sets the ratio, so that's what happens, even though it then asks for
+  fewer adults than an older child would. The table's row is flagged as a likely mistake.
+- **When does a child born on the 31st, or on 29 February, get a month older in a shorter month?**
+  On the 1st of the next month, which keeps the younger ratio for a day longer.
+- **Is a shortage that runs past midnight one interval or two?** Two, one under each date.
+
+## Rules that must always hold
+1. Every moment when a room had too few adults is in the report, however brief, and no other is.
+2. The youngest child present sets the ratio for the whole room, and the adults needed round up.
+3. Someone on a break never counts as on duty.
+4. A handoff recorded at a single instant never creates a shortage.
+5. Nobody counts twice in a room, and no adult counts in two rooms at once.
+6. A missing or contradictory record is flagged, and the audit assumes the worst about it. It never
+   leads to an all-clear.
