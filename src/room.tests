@@ -1,0 +1,63 @@
+import ./ratios { Band }
+
+fn usual_ratios() -> Ratios {
+  Ratios.of([
+    Band { from_months: 0, children_per_adult: 2 },
+    Band { from_months: 12, children_per_adult: 4 },
+  ]) else panic("the table starts at 0")
+}
+
+fn child(name: Str, months: Months, from: Second, to: Second) -> Child {
+  Child { name, age: Age { days: months * 30, months }, stays: [Span { from, to }] }
+}
+
+fn adult(name: Str, from: Second, to: Second) -> Adult {
+  Adult { name, shifts: [Span { from, to }] }
+}
+
+fn toddlers(count: Size, from: Second, to: Second) -> List<Child> {
+  List.filled_by(count, index => child("Toddler {index}", 20 + index, from, to))
+}
+
+test "one baby sets the ratio for the whole room, but only while present" {
+  room = Room {
+    children: toddlers(4, 0, 100) + [child("Ava", 7, 40, 60)],
+    adults: [adult("Maria", 0, 100)],
+  }
+
+  expect room.shortfall_at(usual_ratios(), each(39, 60)) is none
+  expect room.shortfall_at(usual_ratios(), each(40, 59)) == Shortfall {
+    children: 5,
+    youngest: "Ava",
+    youngest_age: Age { days: 210, months: 7 },
+    children_per_adult: 2,
+    required: 3,
+    on_duty: ["Maria"],
+  }
+}
+
+test "an adult on a break or in another room isn't on duty" {
+  away: List<Span> = [Span { from: 40, to: 60 }]
+  maria = adult("Maria", 0, 100)
+  room = Room {
+    children: toddlers(1, 0, 100),
+    adults: [each(Adult { ..maria, breaks: away }, Adult { ..maria, elsewhere: away })],
+  }
+
+  expect room.shortfall_at(usual_ratios(), each(39, 60)) is none
+  expect room.shortfall_at(usual_ratios(), each(40, 59))?.on_duty.size == 0
+}
+
+test "a child of unknown age counts as a newborn" {
+  room = Room {
+    children: toddlers(2, 0, 100) + [Child { ..child("Kit", 50, 0, 100), age: none }],
+    adults: [adult("Maria", 0, 100)],
+  }
+
+  expect room.shortfall_at(usual_ratios(), 0)
+    is some(Shortfall { youngest: "Kit", required: 2, .. })
+}
+
+test "an empty room needs nobody" {
+  expect Room { children: [], adults: [] }.shortfall_at(usual_ratios(), 0) is none
+}
