@@ -1,7 +1,7 @@
 // One room on one day: who is there at each moment, and whether the adults are enough.
 
 import ./ratios { Age, ChildrenPerAdult, Months, Ratios, adults_required }
-import ./spans { Second, Span, covers }
+import ./spans { Second, Span, covers, holds_steady, next_edge }
 
 // `age` is none if the records don't give it. Such a child counts as a newborn.
 pub data Child { name: Text, age: Age?, stays: List<Span> }
@@ -118,6 +118,7 @@ pub fn Room.shortfall_at(self, ratios: Ratios, at: Second) -> Shortfall? {
   prove every child in @children {
     if @is_youngest(child, at) { child.months_old() == youngest.months_old() }
   }
+
   prove (on_duty.size < required) == @is_over_ratio(ratios, youngest, at)
   if on_duty.size >= required { return none }
 
@@ -128,5 +129,132 @@ pub fn Room.shortfall_at(self, ratios: Ratios, at: Second) -> Shortfall? {
     children_per_adult,
     required,
     on_duty,
+  }
+}
+
+// Nobody comes or goes strictly between the two times.
+spec fn Room.is_steady(self, from: Second, to: Second) -> Bool {
+  (every child in @children { holds_steady(child.stays, from, to) })
+    and every adult in @adults { adult.is_steady(from, to) }
+}
+
+spec fn Adult.is_steady(self, from: Second, to: Second) -> Bool {
+  holds_steady(@shifts, from, to)
+    and holds_steady(@breaks, from, to)
+    and holds_steady(@elsewhere, from, to)
+}
+
+fn Room.next_change(self, from: Second, limit: Second) -> Second {
+  require from < limit
+  claim from < result <= limit and @is_steady(from, result)
+
+  var next = limit
+  for index, child in @children {
+    invariant from < next <= limit
+    invariant every done in @children[..index] { holds_steady(done.stays, from, next) }
+
+    next = next_edge(child.stays, from, next)
+  }
+
+  for index, adult in @adults {
+    invariant from < next <= limit
+    invariant every child in @children { holds_steady(child.stays, from, next) }
+    invariant every done in @adults[..index] { done.is_steady(from, next) }
+
+    next = next_edge(adult.shifts, from, next)
+    next = next_edge(adult.breaks, from, next)
+    next = next_edge(adult.elsewhere, from, next)
+  }
+
+  next
+}
+
+proof fn steady_room_is_judged_alike(
+  room: Room,
+  ratios: Ratios,
+  from: Second,
+  to: Second,
+  at: Second,
+) {
+  require room.is_steady(from, to), from <= at < to
+  claim room.is_short(ratios, at) == room.is_short(ratios, from)
+  claim every figures: Shortfall {
+    room.has_figures(ratios, at, figures) == room.has_figures(ratios, from, figures)
+  }
+
+  prove every child in room.children { child.is_present(at) == child.is_present(from) }
+  prove every adult in room.adults { adult.is_on_duty(at) == adult.is_on_duty(from) }
+
+  count_same(room.children, child => child.is_present(at), child => child.is_present(from))
+  count_same(room.adults, adult => adult.is_on_duty(at), adult => adult.is_on_duty(from))
+  filter_same(room.adults, adult => adult.is_on_duty(at), adult => adult.is_on_duty(from))
+  prove every child in room.children {
+    room.is_youngest(child, at) == room.is_youngest(child, from)
+  }
+}
+
+// A stretch of time for which a room was short, with the same figures throughout.
+pub data Interval { span: Span, shortfall: Shortfall }
+
+pub spec fn is_reported(intervals: [Interval], at: Second) -> Bool {
+  any interval in intervals { interval.span.has(at) }
+}
+
+// Returns the understaffed intervals of a day that ends at `day_end`, in order. It steps from each
+// recorded time to the next, and judges the room once all that happened at that time is done.
+pub fn Room.replay(self, ratios: Ratios, day_end: Second) -> List<Interval> {
+  claim every at in 0..day_end { is_reported(result, at) == @is_short(ratios, at) }
+  claim every interval in result {
+    every at in interval.span.from..interval.span.to {
+      @has_figures(ratios, at, interval.shortfall)
+    }
+  }
+
+  // No interval is a mere instant, and no time is reported twice.
+  claim every interval in result { interval.span.from < interval.span.to <= day_end }
+  claim every index in 1..result.size { result[index - 1].span.to <= result[index].span.from }
+
+  var intervals = List<Interval>(), from: Second = 0
+  while from < day_end {
+    invariant from <= day_end
+    invariant every at in 0..from { is_reported(intervals, at) == @is_short(ratios, at) }
+    invariant every interval in intervals {
+      every at in interval.span.from..interval.span.to {
+        @has_figures(ratios, at, interval.shortfall)
+      }
+    }
+
+    invariant every interval in intervals { interval.span.from < interval.span.to <= from }
+    invariant every index in 1..intervals.size {
+      intervals[index - 1].span.to <= intervals[index].span.from
+    }
+
+    to = @next_change(from, day_end)
+    prove every at in from..to { @is_short(ratios, at) == @is_short(ratios, from) } by {
+      steady_room_is_judged_alike(self, ratios, from, to, at)
+    }
+
+    if @shortfall_at(ratios, from) is some(shortfall) {
+      prove every at in from..to { @has_figures(ratios, at, shortfall) } by {
+        steady_room_is_judged_alike(self, ratios, from, to, at)
+      }
+
+      add_interval(edit intervals, Span { from, to }, shortfall)
+    }
+
+    from = to
+  }
+
+  intervals
+}
+
+// Extends the last interval if the new one only continues it.
+inline fn add_interval(edit intervals: List<Interval>, span: Span, shortfall: Shortfall) {
+  if edit intervals.last() is some(last)
+      and last.span.to == span.from
+      and last.shortfall == shortfall {
+    last.span.to = span.to
+  } else {
+    intervals.push(Interval { span, shortfall })
   }
 }

@@ -61,3 +61,30 @@ test "a child of unknown age counts as a newborn" {
 test "an empty room needs nobody" {
   expect Room { children: [], adults: [] }.shortfall_at(usual_ratios(), 0) is none
 }
+
+fn short_times(room: Room) -> List<(Int, Int)> {
+  room.replay(usual_ratios(), 100).map(interval => (Int(interval.span.from), Int(interval.span.to)))
+}
+
+test "a handoff at one instant is no shortage, and a gap of a second is" {
+  children = toddlers(4, 10, 90)
+  maria = adult("Maria", 10, 50)
+  expect short_times(Room { children, adults: [maria, adult("Jon", 50, 90)] }).is_empty()
+  expect short_times(Room { children, adults: [maria, adult("Jon", 51, 90)] }) == [(50, 51)]
+}
+
+test "a child who arrives as another leaves makes no shortage" {
+  children = toddlers(3, 0, 100) + [child("Ben", 30, 50, 100), child("Cy", 30, 0, 50)]
+  expect short_times(Room { children, adults: [adult("Maria", 0, 100)] }).is_empty()
+}
+
+test "an interval is split where its figures change, and only there" {
+  children = toddlers(1, 0, 100) + [child("Ben", 30, 0, 20), child("Cy", 30, 20, 60)]
+  expect short_times(Room { children, adults: [] }) == [(0, 60), (60, 100)]
+}
+
+test "two shortages with the same figures stay apart" {
+  breaks: List<Span> = [Span { from: 70, to: 80 }, Span { from: 20, to: 30 }]
+  adults: List<Adult> = [Adult { ..adult("Maria", 0, 100), breaks }]
+  expect short_times(Room { children: toddlers(1, 0, 100), adults }) == [(20, 30), (70, 80)]
+}

@@ -10,3 +10,27 @@ pub data Span { from: Second, to: Second }
 pub fn Span.has(self, at: Second) -> Bool { @from <= at < @to }
 
 pub fn covers(spans: [Span], at: Second) -> Bool { spans.any(span => span.has(at)) }
+
+// Returns the first time after `from` at which a span begins or ends, or `limit` if that's sooner.
+pub fn next_edge(spans: [Span], from: Second, limit: Second) -> Second {
+  require from < limit
+  claim from < result <= limit
+  claim holds_steady(spans, from, result)
+
+  var next = limit
+  for index, span in spans {
+    invariant from < next <= limit and holds_steady(spans[..index], from, next)
+
+    if span.from > from { next = min(next, span.from) }
+    if span.to > from { next = min(next, span.to) }
+  }
+
+  next
+}
+
+// No span begins or ends strictly between the two times.
+pub spec fn holds_steady(spans: [Span], from: Second, to: Second) -> Bool {
+  every span in spans {
+    (span.from <= from or to <= span.from) and (span.to <= from or to <= span.to)
+  }
+}
