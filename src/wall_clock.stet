@@ -1,0 +1,75 @@
+// Converts between times as the center writes them and seconds since the day began. The two differ
+// on the nights when the clocks change.
+
+import time
+import zone { LocalTime, Zone }
+import ./spans { Second }
+
+pub data WallClock { zone: Zone }
+
+// Each message follows the text that couldn't be read.
+pub table TimeError | message: Str {
+  malformed         | "isn't a time such as 07:45, 16:30:15 or 4:30 PM"
+  skipped           | "was skipped when the clocks went forward"
+  repeated          | "came twice when the clocks went back, so it needs a zone, as in 01:30 EST"
+  wrong_zone        | "ends with something other than AM, PM or the zone that was in use"
+}
+
+pub fn WallClock.day_end(self, date: time.Date) -> Second {
+  next = date.plus_days(1) else return 24h.seconds()  // The calendar's last day has no next.
+  (@zone.start_of_day(next) - @zone.start_of_day(date)).seconds()
+}
+
+// Reads H:MM or H:MM:SS, which AM or PM and then the zone's abbreviation may follow. 24:00 is the
+// end of the day. A fraction of a second is refused, since rounding it could hide a shortage.
+pub fn WallClock.read(self, date: time.Date, text: Str) -> Second {
+  if text == "24:00" or text == "24:00:00" { return @day_end(date) }
+
+  (time_of_day, abbreviation) = parse(text.upper_ascii()) else fail TimeError.malformed
+  var moments: List<Moment> = match @zone.to_moment(LocalTime { date, time: time_of_day }) {
+    :unique(moment) => [moment]
+    :ambiguous(first, second) => [first, second]
+    :skipped(_, _) => fail TimeError.skipped
+  }
+
+  if abbreviation is some(name) {
+    moments.retain(moment => @zone.offset_at(moment).name.equals_no_case_ascii(name))
+  }
+
+  if moments.size > 1 { fail TimeError.repeated }
+  moment = moments.first() else fail TimeError.wrong_zone
+  (moment - @zone.start_of_day(date)).seconds()
+}
+
+const clock_characters = ascii_set("0123456789:")
+
+fn parse(text: Str) -> (time.TimeOfDay, Text?)? {
+  digits_end = text.skip(0, clock_characters)
+  (hour_digits, some(rest)) = text[..digits_end].cut(':') else return none
+  var hour = try hour_digits.to_int(), words = text[digits_end..].words().list()
+  if words.first() is some("AM" | "PM") {
+    if not (1 <= hour <= 12) { return none }
+    hour = hour % 12 + if words.remove(0) == "PM" { 12 } else { 0 }
+  }
+
+  time_of_day = try time.TimeOfDay.parse("{hour.zero_pad(2)}:{rest}")
+  match words {
+    [] => (time_of_day, none)
+    [name] if not name.starts_with(".") => (time_of_day, name)
+    else => none
+  }
+}
+
+// Writes a time as `read` takes it, with the seconds and the zone only where they're needed.
+pub fn WallClock.show(self, date: time.Date, at: Second) -> Text {
+  if at == @day_end(date) { return "24:00" }
+
+  moment = @zone.start_of_day(date) + Duration.from_seconds(at)
+  local = @zone.to_local(moment)
+  shown = @zone.format(if local.time.second == 0 { "%H:%M" } else { "%H:%M:%S" }, moment)
+  if @zone.to_moment(local) is :ambiguous(_, _) {
+    "{shown} {@zone.offset_at(moment).name}"
+  } else {
+    shown
+  }
+}

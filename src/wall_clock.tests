@@ -1,0 +1,58 @@
+import tzdata
+
+fn clock_in(name: Str) -> WallClock {
+  WallClock { zone: tzdata.load(name) else panic("that's a zone") }
+}
+
+fn date(text: Str) -> time.Date { time.Date.parse(text) else panic("that's a date") }
+
+fn read_in_new_york(day: Str, text: Str) -> Second {
+  clock_in("America/New_York").read(date(day), text)
+}
+
+test "times on the 24-hour and the 12-hour clock" {
+  (text, seconds) = each(
+    ("00:00", 0),
+    ("7:45", 27_900),
+    ("16:30:15", 59_415),
+    ("4:30:15 PM", 59_415),
+    ("4:30pm", 59_400),
+    ("12:00 AM", 0),
+    ("12:00 PM", 43_200),
+    ("07:45 EST", 27_900),
+    ("24:00", 86_400),
+  )
+
+  expect read_in_new_york("2027-01-05", text) == seconds
+}
+
+test "anything else is refused, and never rounded" {
+  text = each("", "8", "8:5", ":30", "8:60", "24:01", "13:00 PM", "0:30 AM", "-1:00", "8:00:00.5")
+  expect read_in_new_york("2027-01-05", text) fails :malformed
+  expect read_in_new_york("2027-01-05", "08:00 EDT") fails :wrong_zone
+}
+
+test "the night when the clocks go forward has 23 hours" {
+  expect read_in_new_york("2027-03-14", "02:30") fails :skipped
+  expect read_in_new_york("2027-03-14", "03:00") == 2 * 3600
+  expect read_in_new_york("2027-03-14", "24:00") == 23 * 3600
+}
+
+test "the night when the clocks go back has 25, and a repeated time needs its zone" {
+  expect read_in_new_york("2026-11-01", "01:30") fails :repeated
+  expect read_in_new_york("2026-11-01", "01:30 EDT") == 5400
+  expect read_in_new_york("2026-11-01", "1:30 am est") == 9000
+  expect read_in_new_york("2026-11-01", "24:00") == 25 * 3600
+}
+
+test "a time that's shown reads back the same" {
+  clock = clock_in(each("America/New_York", "America/Santiago", "America/Havana"))
+  day = date(each("2027-01-05", "2027-03-14", "2026-11-01", "2026-04-04", "2026-09-06"))
+  for at in 0..=clock.day_end(day) by 450 { expect clock.read(day, clock.show(day, at)) == at }
+}
+
+test "whatever is read falls within its day" (day: time.Date, hour: time.Hour, rest: Text) {
+  clock = clock_in(each("America/New_York", "Pacific/Apia"))
+  at = clock.read(day, "{hour}:{each("00", rest)}") catch _ { return }
+  expect at <= clock.day_end(day)
+}
