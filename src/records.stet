@@ -6,7 +6,9 @@
 import time
 import unicode
 import ./ratios { Band, Ratios }
-import ./sheets { Problem, Row, Sheet }
+import ./sheets { Problem, Row, Sheet, in_file_order }
+import ./spans { Second, Span }
+import ./wall_clock { WallClock }
 
 // Two names with the same key mean the same person or room.
 pub data Name { key: Text, shown: Text }
@@ -14,8 +16,41 @@ pub data Name { key: Text, shown: Text }
 // `born` is none if the row doesn't give a date.
 pub data Birth { line: Size, born: time.Date? }
 
+// A row with two times. If they're doubtful, `span` covers all of the day that the row could mean.
+pub data Entry { line: Size, date: time.Date, person: Name, span: Span, is_certain: Bool }
+
+// A child's or an adult's time in a room.
+pub data Visit { entry: Entry, room: Name }
+
+pub data Records {
+  ratios: Ratios,
+  births: Map<Text, Birth>,
+  attendance: List<Visit>,
+  shifts: List<Visit>,
+  breaks: List<Entry>,
+  problems: List<Problem>,
+}
+
+// The text of each file.
+pub data Files { ratios: Text, children: Text, attendance: Text, staff: Text, breaks: Text }
+
+pub data Unusable { problems: List<Problem> }
+
 // The problems that stop the audit, and the ones that are only flagged in its report.
 type Findings { fatal: List<Problem> = [], flagged: List<Problem> = [] }
+
+pub fn Records.read(files: Files, clock: WallClock) -> Records {
+  var findings = Findings {}
+  usable_ratios = read_ratios(files.ratios, edit findings)
+  births = read_births(files.children, edit findings)
+  attendance = read_visits(child_layout, files.attendance, clock, edit findings)
+  shifts = read_visits(shift_layout, files.staff, clock, edit findings)
+  breaks = read_breaks(files.breaks, clock, edit findings)
+  if not findings.fatal.is_empty() { fail Unusable { problems: in_file_order(findings.fatal) } }
+
+  ratios = usable_ratios else panic("a table that can't be used is a fatal problem")
+  Records { ratios, births, attendance, shifts, breaks, problems: findings.flagged }
+}
 
 fn read_name(row: Row, column: Str) -> Name {
   shown = row.cell(column).words().list().join(" ")
@@ -109,4 +144,97 @@ fn read_births(text: Str, edit findings: Findings) -> Map<Text, Birth> {
 // An unknown date could be later than any other.
 fn Birth.is_later_than(self, other: Birth) -> Bool {
   other.born is some(other_date) and (@born is none or @born is some(date) and date > other_date)
+}
+
+// Where a file keeps the parts of an Entry, and how the report says that a doubtful one is treated.
+data Layout { sheet: Sheet, person: Str, start: Str, end: Str, if_doubtful: Str }
+
+const child_layout = Layout {
+  sheet: :attendance,
+  person: "child",
+  start: "in",
+  end: "out",
+  if_doubtful: "counts as present",
+}
+
+const shift_layout = Layout {
+  sheet: :staff,
+  person: "adult",
+  start: "in",
+  end: "out",
+  if_doubtful: "isn't counted by this row, or in any other room,",
+}
+
+const break_layout = Layout {
+  sheet: :breaks,
+  person: "adult",
+  start: "start",
+  end: "end",
+  if_doubtful: "counts as on a break",
+}
+
+fn read_visits(
+  layout: Layout,
+  text: Str,
+  clock: WallClock,
+  edit findings: Findings,
+) -> List<Visit> {
+  var visits = List<Visit>()
+  fatal = layout.sheet.each_row(text, row => {
+    entry = read_entry(row, layout, clock, edit findings.flagged)
+    visits.push(Visit { entry, room: read_name(row, "room") })
+  })
+
+  findings.fatal.extend(fatal)
+  visits
+}
+
+fn read_breaks(text: Str, clock: WallClock, edit findings: Findings) -> List<Entry> {
+  var breaks = List<Entry>()
+  fatal = Sheet.breaks.each_row(text, row => {
+    breaks.push(read_entry(row, break_layout, clock, edit findings.flagged))
+  })
+
+  findings.fatal.extend(fatal)
+  breaks
+}
+
+fn read_entry(row: Row, layout: Layout, clock: WallClock, edit flagged: List<Problem>) -> Entry {
+  date = time.Date.parse(row.cell("date")) else fail row.problem(complaint(row, "date", not_a_date))
+  person = read_name(row, layout.person)
+
+  var doubts = List<Text>()
+  start = read_time(row, layout.start, date, clock, edit doubts)
+  end = read_time(row, layout.end, date, clock, edit doubts)
+  var span = Span { from: start else 0, to: end else clock.day_end(date) }
+  if doubts.is_empty() and span.to < span.from {
+    // Either time could be the wrong one.
+    span = Span { from: 0, to: clock.day_end(date) }
+    doubts.push(
+      "\"{layout.end}\" is before \"{layout.start}\" (going past midnight takes two rows)"
+    )
+  }
+
+  if not doubts.is_empty() {
+    when = "on {date} {clock.show_span(date, span)}"
+    flagged.push(row.problem("{doubts.join(", and ")}. {person.shown} {layout.if_doubtful} {when}"))
+  } else if span.from == span.to {
+    flagged.push(row.problem("the two times are the same, so this row covers no time"))
+  }
+
+  Entry { line: row.line, date, person, span, is_certain: doubts.is_empty() }
+}
+
+// Returns none only if it has added a doubt.
+fn read_time(
+  row: Row,
+  column: Str,
+  date: time.Date,
+  clock: WallClock,
+  edit doubts: List<Text>,
+) -> Second? {
+  clock.read(date, row.cell(column)) catch reason {
+    doubts.push(complaint(row, column, reason.message))
+    return none
+  }
 }

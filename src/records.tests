@@ -1,3 +1,5 @@
+import ./fixtures { files_with, utc }
+
 fn described(problems: [Problem]) -> List<Text> { problems.map(problem => problem.describe()) }
 
 test "the ratio table may be in any order" {
@@ -54,4 +56,60 @@ test "a birth date that can't be read is flagged" {
     `children.csv line 2: "born" is 2026-02-30, which isn't a date such as 2027-01-31. `
       + "Ava counts as a newborn",
   ]
+}
+
+test "a complete row is certain" {
+  records = Records.read(files_with(staff: "2027-01-05,Maria,Red,8:00,1:00 PM"), utc())
+  expect records.problems.is_empty()
+  [visit] = records.shifts else panic("there's one row")
+  expect visit.entry.is_certain and visit.entry.span == Span { from: 8 * 3600, to: 13 * 3600 }
+  expect visit.room == Name { key: "red", shown: "Red" }
+}
+
+test "a doubtful row covers all of the day that it could mean" {
+  (times, from, to) = each(
+    ("08:00,", 8, 24),
+    (",16:00", 0, 16),
+    ("noon,16:00", 0, 16),
+    (",", 0, 24),
+    ("08:00,4:00", 0, 24),
+  )
+
+  records = Records.read(files_with(attendance: "2027-01-05,Ava,Red,{times}"), utc())
+  [visit] = records.attendance else panic("there's one row")
+  expect not visit.entry.is_certain
+    and visit.entry.span == Span { from: from * 3600, to: to * 3600 }
+  expect records.problems.size == 1
+}
+
+test "each flag says what was assumed" {
+  files = files_with(
+    "2027-01-05,Ava,Red,08:00,\n2027-01-05,Ben,Red,08:00,08:00",
+    "2027-01-05,Maria,Red,,16:00",
+    "2027-01-05,Jon,12:45,1:15",
+  )
+
+  expect described(Records.read(files, utc()).problems) == [
+    `attendance.csv line 2: "out" is blank. Ava counts as present on 2027-01-05 from 08:00 to 24:00`,
+    "attendance.csv line 3: the two times are the same, so this row covers no time",
+    `staff.csv line 2: "in" is blank. Maria isn't counted by this row, or in any other room, `
+      + `on 2027-01-05 from 00:00 to 16:00`,
+    `breaks.csv line 2: "end" is before "start" (going past midnight takes two rows). `
+      + "Jon counts as on a break on 2027-01-05 from 00:00 to 24:00",
+  ]
+}
+
+test "rows with no date, person or room stop the audit, and are all listed" {
+  files =
+    files_with("1/5/27,Ava,Red,8:00,9:00", "2027-01-05,Jon,,8:00,9:00", "2027-01-05,,8:00,9:00")
+  _ = Records.read(files, utc()) catch unusable {
+    expect described(unusable.problems) == [
+      `attendance.csv line 2: "date" is 1/5/27, which isn't a date such as 2027-01-31`,
+      `staff.csv line 2: "room" is blank`,
+      `breaks.csv line 2: "adult" is blank`,
+    ]
+    return
+  }
+
+  panic("the records were accepted")
 }

@@ -3,7 +3,7 @@
 
 import time
 import zone { LocalTime, Zone }
-import ./spans { Second }
+import ./spans { Second, Span }
 
 pub data WallClock { zone: Zone }
 
@@ -72,4 +72,8 @@ pub fn WallClock.show(self, date: time.Date, at: Second) -> Text {
   } else {
     shown
   }
+}
+
+pub fn WallClock.show_span(self, date: time.Date, span: Span) -> Text {
+  "from {@show(date, span.from)} to {@show(date, span.to)}"
 }
