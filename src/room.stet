@@ -35,7 +35,7 @@ fn Child.is_present(self, at: Second) -> Bool {
   covers(@stays, at)
 }
 
-fn Adult.is_on_duty(self, at: Second) -> Bool {
+pub fn Adult.is_on_duty(self, at: Second) -> Bool {
   claim result
     == ((any shift in @shifts { shift.from <= at and at < shift.to })
       and (every away in @breaks { at < away.from or away.to <= at })

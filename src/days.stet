@@ -1,0 +1,121 @@
+// Sorts the records into days, and each day into its rooms.
+
+import time
+import ./ratios { Age, age_on }
+import ./records { Birth, Entry, Name, Records, Visit }
+import ./room { Adult, Child, Room }
+import ./spans { Second }
+
+// The rows of one date, by the key of each person's name. No list is empty.
+pub data Day {
+  date: time.Date,
+  attendance: Map<Text, List<Visit>> = Map(),
+  shifts: Map<Text, List<Visit>> = Map(),
+  breaks: Map<Text, List<Entry>> = Map(),
+}
+
+// Returns each date that has a row, in order.
+pub fn split_into_days(records: Records) -> List<Day> {
+  var days = Map<time.Date, Day>()
+  for visit in records.attendance {
+    day_of(edit days, visit.entry).attendance.get_or_insert(visit.entry.person.key, []).push(visit)
+  }
+
+  for visit in records.shifts {
+    day_of(edit days, visit.entry).shifts.get_or_insert(visit.entry.person.key, []).push(visit)
+  }
+
+  for entry in records.breaks {
+    day_of(edit days, entry).breaks.get_or_insert(entry.person.key, []).push(entry)
+  }
+
+  days.values().sorted_by(day => day.date)
+}
+
+fn day_of(edit days: Map<time.Date, Day>, entry: Entry) -> edit Day {
+  days.get_or_insert_by(entry.date, () => Day { date: entry.date })
+}
+
+pub data NamedRoom { name: Name, room: Room = Room { children: [], adults: [] } }
+
+// Returns each room that has a row on this day. Rooms and people are in the order of their names,
+// so that the order of the rows can't decide which of two twins is named in the report.
+pub fn Day.rooms(self, births: Map<Text, Birth>) -> List<NamedRoom> {
+  var rooms = Map<Text, NamedRoom>()
+  for key in @attendance.keys().sorted() {
+    visits = @attendance[key]
+    for name in rooms_visited(visits) {
+      child = child_in(name, visits, @age_of(key, births))
+      rooms.get_or_insert(name.key, NamedRoom { name }).room.children.push(child)
+    }
+  }
+
+  for key in @shifts.keys().sorted() {
+    visits = @shifts[key]
+    for name in rooms_visited(visits) {
+      adult = adult_in(name, visits, @breaks.get(key) else [])
+      rooms.get_or_insert(name.key, NamedRoom { name }).room.adults.push(adult)
+    }
+  }
+
+  rooms.values().sorted_by(named => named.name.key)
+}
+
+// Returns none if the child has no birth date, or has one that's after this day.
+fn Day.age_of(self, key: Str, births: Map<Text, Birth>) -> Age? {
+  birth = try births.get(key)
+  age_on(@date, try birth.born)
+}
+
+fn rooms_visited(visits: [Visit]) -> List<Name> {
+  var names = visits.map(visit => visit.room).sorted_by(name => name.key)
+  names.dedup_by(name => name.key)
+  names
+}
+
+// `visits` are all of one child's for the day.
+fn child_in(room: Name, visits: [Visit], age: Age?) -> Child {
+  stays = visits.filter(visit => visit.room.key == room.key).map(visit => visit.entry.span)
+  Child { name: visits[0].entry.person.shown, age, stays }
+}
+
+// `visits` and `breaks` are all of one adult's for the day.
+fn adult_in(room: Name, visits: [Visit], breaks: [Entry]) -> Adult {
+  require visits.size > 0
+
+  // A break always takes the adult off duty, even if its record is doubtful.
+  claim every at: Second {
+    if result.is_on_duty(at) {
+      every entry in breaks { not entry.span.has(at) }
+    }
+  }
+
+  // Being on duty takes a certain record of this room, and no record of any other.
+  claim every at: Second {
+    if result.is_on_duty(at) {
+      (any visit in visits { visit.entry.span.has(at) and visit.entry.is_certain })
+        and every visit in visits { not visit.entry.span.has(at) or visit.room.key == room.key }
+    }
+  }
+
+  Adult {
+    name: visits[0].entry.person.shown,
+    shifts: visits
+      .filter(visit => visit.room.key == room.key and visit.entry.is_certain)
+      .map(visit => visit.entry.span),
+    breaks: breaks.map(entry => entry.span),
+    elsewhere: visits.filter(visit => visit.room.key != room.key).map(visit => visit.entry.span),
+  }
+}
+
+proof fn no_adult_counts_in_two_rooms(
+  a: Name,
+  b: Name,
+  visits: [Visit],
+  breaks: [Entry],
+  at: Second,
+) {
+  require visits.size > 0, a.key != b.key
+  claim not (adult_in(a, visits, breaks).is_on_duty(at)
+    and adult_in(b, visits, breaks).is_on_duty(at))
+}
