@@ -108,7 +108,7 @@ fn adult_in(room: Name, visits: [Visit], breaks: [Entry]) -> Adult {
   }
 }
 
-proof fn no_adult_counts_in_two_rooms(
+pub proof fn no_adult_counts_in_two_rooms(
   a: Name,
   b: Name,
   visits: [Visit],

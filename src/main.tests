@@ -1,0 +1,116 @@
+import server/scenarios { CommandResult, run_command, write_file }
+import ./fixtures { files_with }
+
+fn with_center(files: Files, scene: fn()) {
+  scenarios.run(main, autostart: false, () => {
+    write_file("center/ratios.csv", files.ratios)
+    write_file("center/children.csv", files.children)
+    write_file("center/attendance.csv", files.attendance)
+    write_file("center/staff.csv", files.staff)
+    write_file("center/breaks.csv", files.breaks)
+    scene()
+  })
+}
+
+fn expect_report(files: Files, exit_code: u8, report: Str) {
+  with_center(files, () => {
+    expect run_command("center") == CommandResult { exit_code, stdout: "{report}\n" }
+  })
+}
+
+const ava_all_day = "2027-01-05,Ava,Red,08:00,16:00"
+
+test "a handoff at one instant is all clear" with scenarios {
+  staff = "2027-01-05,Maria,Red,08:00,12:00\n2027-01-05,Jon,Red,12:00,16:00"
+  expect_report(files_with(ava_all_day, staff), 0, """
+    Audited 1 day (2027-01-05).
+    No room was ever short of adults.
+    """)
+}
+
+test "a gap of one second is reported" with scenarios {
+  staff = "2027-01-05,Maria,Red,08:00,12:00\n2027-01-05,Jon,Red,12:00:01,16:00"
+  expect_report(files_with(ava_all_day, staff), 1, """
+    2027-01-05 Red: short from 12:00 to 12:00:01 (1 s)
+      12:00-12:00:01  required 1, on duty 0; 1 child at 1:2, set by Ava (7 months)
+
+    Audited 1 day (2027-01-05).
+    Found 1 shortage, 1 s in all.
+    """)
+}
+
+test "a shortage has a line for each change in its figures" with scenarios {
+  files = files_with(
+    "2027-01-05,Ben,Red,8:00,16:00\n2027-01-05,Cy,Red,8:00,16:00\n2027-01-05,Ava,Red,9:00,10:15",
+    "2027-01-05,Maria,Red,8:00,16:00",
+    "2027-01-05,Maria,10:00,10:30",
+  )
+
+  expect_report(files, 1, """
+    2027-01-05 Red: short from 09:00 to 10:30 (1 h 30 min)
+      09:00-10:00  required 2, on duty 1 (Maria); 3 children at 1:2, set by Ava (7 months)
+      10:00-10:15  required 2, on duty 0; 3 children at 1:2, set by Ava (7 months)
+      10:15-10:30  required 1, on duty 0; 2 children at 1:4, set by Ben (27 months)
+
+    Audited 1 day (2027-01-05).
+    Found 1 shortage, 1 h 30 min in all.
+    """)
+}
+
+test "a problem in the records is never all clear, and can't hold a terminal escape"
+    with scenarios {
+  staff = "2027-01-05,Maria,Red,08:00,16:00\n2027-01-05,Jon,Red,08:00,\u{1b}c"
+  with_center(files_with(ava_all_day, staff), () => {
+    result = run_command("center")
+    expect result.exit_code == 3
+    expect result.stdout.starts_with(
+      "Problems in the records\n  staff.csv line 3: \"out\" is \u{fffd}c,"
+    )
+    expect result.stdout.contains("Found no shortages, but the records don't rule them out.")
+  })
+}
+
+test "a gap is found in the hour that's repeated when the clocks go back" with scenarios {
+  files = files_with(
+    "2026-10-31,Ava,Red,20:00,24:00\n2026-11-01,Ava,Red,00:00,06:00",
+    "2026-10-31,Jo,Red,20:00,24:00\n2026-11-01,Jo,Red,0:00,1:30 EDT\n2026-11-01,Al,Red,1:30 EST,6:00",
+  )
+
+  with_center(files, () => {
+    expect run_command("TZ=EST5EDT,M3.2.0,M11.1.0 center").stdout == """
+      2026-11-01 Red: short from 01:30 EDT to 01:30 EST (1 h)
+        01:30 EDT-01:30 EST  required 1, on duty 0; 1 child at 1:2, set by Ava (5 months)
+
+      Audited 2 days (2026-10-31 to 2026-11-01).
+      Found 1 shortage, 1 h in all.
+
+      """
+  })
+}
+
+test "input that can't be used gives no report" with scenarios {
+  with_center(files_with("2027-01-05,Ava,,08:00,16:00"), () => {
+    expect run_command("center") == CommandResult {
+      exit_code: 2,
+      stderr: "attendance.csv line 2: \"room\" is blank\n"
+        + "ratio-audit: nothing was audited. Correct the above and try again\n",
+    }
+
+    expect run_command("nowhere") == CommandResult {
+      exit_code: 2,
+      stderr: "ratio-audit: \"nowhere/ratios.csv\": no such file or folder\n",
+    }
+
+    expect run_command("TZ=Nowhere/Land center").exit_code == 2
+    expect run_command("").exit_code == 2
+  })
+}
+
+test "the help gives each file's headings" with scenarios {
+  with_center(files_with(), () => {
+    help = run_command("--help").stdout
+    for sheet in Sheet.all {
+      expect help.contains("{sheet.file_name().pad_end(16)}{sheet.columns}")
+    }
+  })
+}
