@@ -1,6 +1,7 @@
 // Replays every room of every day.
 
 import time
+import ./contradictions
 import ./days { split_into_days }
 import ./records { Records }
 import ./room { Interval }
@@ -23,7 +24,8 @@ pub fn Audit.of(records: Records, clock: WallClock) -> Audit {
     }
   }
 
-  Audit { dates: days.map(day => day.date), shortages, problems: in_file_order(records.problems) }
+  problems = in_file_order(records.problems + contradictions.find_all(records, days, clock))
+  Audit { dates: days.map(day => day.date), shortages, problems }
 }
 
 fn join_intervals(date: time.Date, room: Str, intervals: [Interval]) -> List<Shortage> {

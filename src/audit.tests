@@ -139,3 +139,18 @@ test "a handoff at one instant is the same as one adult staying" (
   expect one.shortages.map(shortage => shortage.span)
     == two.shortages.map(shortage => shortage.span)
 }
+
+fn has_doubt_or_overlap(rows: [ModelRow]) -> Bool {
+  rows.any(row => not (row.start is some(start) and row.end is some(end) and start < end))
+    or rows.any(row => [0, 1, 2, 3, 4].any(hour => {
+      rows.count(other => {
+        (other.is_second_day, other.person) == (row.is_second_day, row.person)
+          and other.surely_has(hour)
+      }) > 1
+    }))
+}
+
+test "doubtful or overlapping rows are flagged, and no others" (rows: List<ModelRow>) {
+  problems = World { children: rows, staff: rows, breaks: [] }.audit().problems
+  expect problems.any(problem => problem.sheet is :staff) == has_doubt_or_overlap(rows)
+}

@@ -1,0 +1,123 @@
+// Finds rows that don't agree with each other, and records that seem to be missing. This only
+// flags them: days.stet decides how they count, and each message says what that is.
+
+import ./days { Day }
+import ./records { Entry, Records, Visit }
+import ./sheets { Problem, Sheet }
+import ./spans { Span }
+import ./wall_clock { WallClock }
+
+pub fn find_all(records: Records, days: [Day], clock: WallClock) -> List<Problem> {
+  var problems = children_without_ages(records)
+  if records.attendance.is_empty() {
+    problems.push(Problem { sheet: :attendance, line: none, message: "no child ever signed in" })
+  }
+
+  for day in days {
+    for _, visits in day.attendance {
+      problems.append(overlapping_visits(:attendance, visits, "Counted in both", clock))
+    }
+
+    for _, visits in day.shifts {
+      problems.append(overlapping_visits(:staff, visits, "Counted in neither", clock))
+    }
+
+    for key, breaks in day.breaks {
+      problems.append(stray_breaks(breaks, day.shifts.get(key) else []))
+    }
+
+    problems.append(rooms_without_children(day))
+  }
+
+  problems
+}
+
+// Flags each child once, at the first row that's affected.
+fn children_without_ages(records: Records) -> List<Problem> {
+  var problems = List<Problem>(), flagged = Set<Text>()
+  for visit in records.attendance {
+    entry = visit.entry
+    reason = match records.births.get(entry.person.key) {
+      none => "isn't in children.csv, and counts as a newborn"
+      some(birth) if birth.born is some(born) and born > entry.date =>
+        "is born on {born} by children.csv line {birth.line}, and counts as a newborn before that"
+      some(_) => continue
+    }
+
+    if flagged.add(entry.person.key) {
+      message = "{entry.person.shown} {reason}"
+      problems.push(Problem { sheet: :attendance, line: entry.line, message })
+    }
+  }
+
+  problems
+}
+
+// `visits` are one person's for a day. Those with doubtful times have been flagged already.
+fn overlapping_visits(
+  sheet: Sheet,
+  visits: [Visit],
+  if_two_rooms: Str,
+  clock: WallClock,
+) -> List<Problem> {
+  in_order =
+    visits.filter(visit => visit.entry.is_certain).sorted_by(visit => visit.entry.span.from)
+  var problems = List<Problem>(), last_to_end = 0
+  for index in 1..in_order.size {
+    earlier = in_order[last_to_end]
+    entry = in_order[index].entry
+    room = in_order[index].room
+    shared = Span { from: entry.span.from, to: min(entry.span.to, earlier.entry.span.to) }
+    if shared.from < shared.to {
+      (clash, outcome) = if room.key == earlier.room.key {
+        ("in {room.shown} twice", "Counted once")
+      } else {
+        ("in both {room.shown} and {earlier.room.shown}", if_two_rooms)
+      }
+
+      when = "on {entry.date} {clock.show_span(entry.date, shared)}"
+      message = "{entry.person.shown} is {clash} {when} (see line {earlier.entry.line}). {outcome}"
+      problems.push(Problem { sheet, line: entry.line, message })
+    }
+
+    if entry.span.to > earlier.entry.span.to { last_to_end = index }
+  }
+
+  problems
+}
+
+// A break outside its adult's working day probably has the wrong name or time, which leaves someone
+// counted as on duty. One between two shifts is fine, as some staff sign out for their breaks.
+fn stray_breaks(breaks: [Entry], shifts: [Visit]) -> List<Problem> {
+  stray = breaks.filter(entry => {
+    not shifts.any(shift => shift.entry.span.from < entry.span.to)
+      or not shifts.any(shift => entry.span.from < shift.entry.span.to)
+  })
+
+  stray.map(entry => Problem {
+    sheet: :breaks,
+    line: entry.line,
+    message: "{entry.person.shown} wasn't at work for this break on {entry.date}, by staff.csv."
+      + " Check the name and the times",
+  })
+}
+
+// If a room's sign-in sheet was left out, the room would otherwise pass as empty.
+fn rooms_without_children(day: Day) -> List<Problem> {
+  var problems = List<Problem>(), accounted_for = Set<Text>()
+  for _, visits in day.attendance {
+    for visit in visits { accounted_for.add(visit.room.key) }
+  }
+
+  for _, visits in day.shifts {
+    for visit in visits {
+      if accounted_for.add(visit.room.key) {
+        message =
+          "{visit.room.shown} had staff on {day.date}, but no child signed in. Is a sheet missing?"
+        problems.push(Problem { sheet: :staff, line: visit.entry.line, message })
+      }
+    }
+  }
+
+  problems
+}
