@@ -16,3 +16,12 @@
 5. Nobody counts twice in a room, and no adult counts in two rooms at once.
 6. A missing or contradictory record is flagged, and the audit assumes the worst about it. It never
    leads to an all-clear.
+
+## Other rules
+- Of children with the same birth date, the report names the first by name.
+- Shortages are listed by date, then room, then time, and problems by file and line.
+- A time with a fraction of a second, one that the clocks skipped, and a repeated one with no zone are
+  all unreadable. They're never rounded or guessed.
+- A break between two of an adult's shifts isn't flagged, since some staff sign out for their breaks.
+- Breaks that overlap each other aren't flagged.
+- Rows whose cells are all blank are skipped.
