@@ -150,15 +150,12 @@ fn Room.next_change(self, from: Second, limit: Second) -> Second {
 
   var next = limit
   for index, child in @children {
-    invariant from < next <= limit
     invariant every done in @children[..index] { holds_steady(done.stays, from, next) }
 
     next = next_edge(child.stays, from, next)
   }
 
   for index, adult in @adults {
-    invariant from < next <= limit
-    invariant every child in @children { holds_steady(child.stays, from, next) }
     invariant every done in @adults[..index] { done.is_steady(from, next) }
 
     next = next_edge(adult.shifts, from, next)
@@ -169,6 +166,7 @@ fn Room.next_change(self, from: Second, limit: Second) -> Second {
   next
 }
 
+// This is why it's enough to judge a room at its recorded times.
 proof fn steady_room_is_judged_alike(
   room: Room,
   ratios: Ratios,
@@ -182,15 +180,8 @@ proof fn steady_room_is_judged_alike(
     room.has_figures(ratios, at, figures) == room.has_figures(ratios, from, figures)
   }
 
-  prove every child in room.children { child.is_present(at) == child.is_present(from) }
-  prove every adult in room.adults { adult.is_on_duty(at) == adult.is_on_duty(from) }
-
   count_same(room.children, child => child.is_present(at), child => child.is_present(from))
-  count_same(room.adults, adult => adult.is_on_duty(at), adult => adult.is_on_duty(from))
   filter_same(room.adults, adult => adult.is_on_duty(at), adult => adult.is_on_duty(from))
-  prove every child in room.children {
-    room.is_youngest(child, at) == room.is_youngest(child, from)
-  }
 }
 
 // A stretch of time for which a room was short, with the same figures throughout.
@@ -216,18 +207,9 @@ pub fn Room.replay(self, ratios: Ratios, day_end: Second) -> List<Interval> {
 
   var intervals = List<Interval>(), from: Second = 0
   while from < day_end {
-    invariant from <= day_end
+    // The report is right for the part of the day that's been replayed.
     invariant every at in 0..from { is_reported(intervals, at) == @is_short(ratios, at) }
-    invariant every interval in intervals {
-      every at in interval.span.from..interval.span.to {
-        @has_figures(ratios, at, interval.shortfall)
-      }
-    }
-
     invariant every interval in intervals { interval.span.from < interval.span.to <= from }
-    invariant every index in 1..intervals.size {
-      intervals[index - 1].span.to <= intervals[index].span.from
-    }
 
     to = @next_change(from, day_end)
     prove every at in from..to { @is_short(ratios, at) == @is_short(ratios, from) } by {

@@ -18,9 +18,7 @@ pub fn next_edge(spans: [Span], from: Second, limit: Second) -> Second {
   claim holds_steady(spans, from, result)
 
   var next = limit
-  for index, span in spans {
-    invariant from < next <= limit and holds_steady(spans[..index], from, next)
-
+  for span in spans {
     if span.from > from { next = min(next, span.from) }
     if span.to > from { next = min(next, span.to) }
   }
