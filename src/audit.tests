@@ -1,18 +1,48 @@
-// Compares the audit with a model that looks at each hour in turn, straight from the rows.
+// Compares the audit with a model that looks at each part of a day in turn, straight from the rows.
 
-import ./fixtures { utc }
+import tzdata
 import ./records { Files }
+import ./sheets { Sheet }
+
+// Rows are for `date` and the day before it. On `date`, the clocks go back by `hours_gained`.
+table Season | zone: Str          | date: Str    | hours_gained: Int {
+  utc        | "UTC"              | "2027-01-06" | 0
+  spring     | "America/New_York" | "2027-03-14" | -1
+  fall       | "America/New_York" | "2026-11-01" | 1
+}
+
+// Rows begin and end only at these times, which are the day's ends and some that are a second
+// apart. Nothing changes in the slot from one mark to the next.
+const mark_texts: List<Text> = [
+  "0:00", "0:00:01", "0:59:59", "3:00", "3:00:01", "3:00:02", "23:59:59", "24:00",
+]
+
+const mark_seconds = [0, 1, 3599, 10_800, 10_801, 10_802, 86_399, 86_400]
+const last_mark = 7
 
 // There are few of everything, so that rows often meet.
-type Hour = Int where 0 <= it <= 5
+type Mark = Int where 0 <= it <= last_mark
 type Person = Int where 0 <= it <= 4
-type Place = red | blue
-type ModelRow { is_second_day: Bool, person: Person, room: Place, start: Hour?, end: Hour? }
-type World { children: List<ModelRow>, staff: List<ModelRow>, breaks: List<ModelRow> }
+type Place = blue | red
+type ModelRow { is_second_day: Bool, person: Person, room: Place, start: Mark?, end: Mark? }
+
+type World {
+  season: Season,
+  children: List<ModelRow> = [],
+  staff: List<ModelRow> = [],
+  breaks: List<ModelRow> = [],
+}
+
+const ratio_table = "from_months,children_per_adult\n0,1\n12,2\n24,3"
 
 // Child 0 has no birth date, and child 1 turns one on the second day. They're in order of age.
-const births = "child,born\nP1,2026-01-06\nP2,2025-06-01\nP3,2024-01-01\nP4,2023-01-01"
-const ratio_table = "from_months,children_per_adult\n0,1\n12,2\n24,3"
+fn Season.births(self) -> Text {
+  lines = [(1, 12), (2, 19), (3, 36), (4, 48)].map(((child, months)) => {
+    "P{child},{@day(true).plus_months(-months) else panic("that's a date")}"
+  })
+
+  "child,born\n{lines.join("\n")}"
+}
 
 table model_ratio(child: Person, is_second_day: Bool) -> Int {
   0 | _     => 1
@@ -22,16 +52,23 @@ table model_ratio(child: Person, is_second_day: Bool) -> Int {
   _ | _     => 3
 }
 
-fn date_text(is_second_day: Bool) -> Str {
-  if is_second_day { "2027-01-06" } else { "2027-01-05" }
+fn Season.day(self, is_second_day: Bool) -> time.Date {
+  time.Date.parse(@date)?.plus_days(if is_second_day { 0 } else { -1 }) else panic("that's a date")
 }
 
-fn hour_text(hour: Hour?) -> Text { hour.map(known => "{known}:00") else "" }
+fn Season.second_of(self, is_second_day: Bool, mark: Int) -> Int {
+  is_after_change = is_second_day and mark_seconds[mark] >= 3 * 3600
+  mark_seconds[mark] + if is_after_change { @hours_gained * 3600 } else { 0 }
+}
 
-fn sheet_text(headings: Str, rows: [ModelRow]) -> Text {
+fn mark_text(mark: Mark?) -> Str {
+  if mark is some(known) { mark_texts[known] } else { "" }
+}
+
+fn Season.sheet_text(self, headings: Str, rows: [ModelRow]) -> Text {
   lines = rows.map(row => {
-    "{date_text(row.is_second_day)},P{row.person},{row.room.name},"
-      + "{hour_text(row.start)},{hour_text(row.end)}"
+    "{@day(row.is_second_day)},P{row.person},{row.room.name},"
+      + "{mark_text(row.start)},{mark_text(row.end)}"
   })
 
   "{headings}\n{lines.join("\n")}"
@@ -40,32 +77,34 @@ fn sheet_text(headings: Str, rows: [ModelRow]) -> Text {
 fn World.audit(self) -> Audit {
   files = Files {
     ratios: ratio_table,
-    children: births,
-    attendance: sheet_text("date,child,room,in,out", @children),
-    staff: sheet_text("date,adult,room,in,out", @staff),
-    breaks: sheet_text("date,adult,unused,start,end", @breaks),
+    children: @season.births(),
+    attendance: @season.sheet_text("date,child,room,in,out", @children),
+    staff: @season.sheet_text("date,adult,room,in,out", @staff),
+    breaks: @season.sheet_text("date,adult,unused,start,end", @breaks),
   }
 
-  Audit.of(Records.read(files, utc()), utc())
+  clock = WallClock { zone: tzdata.load(@season.zone) else panic("that's a zone") }
+  Audit.of(Records.read(files, clock), clock)
 }
 
-fn ModelRow.surely_has(self, hour: Int) -> Bool {
-  @start is some(start) and @end is some(end) and start <= hour < end
+fn ModelRow.surely_has(self, slot: Int) -> Bool {
+  @start is some(start) and @end is some(end) and start <= slot < end
 }
 
-fn ModelRow.may_have(self, hour: Int) -> Bool {
-  (start, end) = (@start else 0, @end else 24)
-  end < start or start <= hour < end
+fn ModelRow.may_have(self, slot: Int) -> Bool {
+  (start, end) = (@start else 0, @end else last_mark)
+  end < start or start <= slot < end
 }
 
-fn World.model(self, is_second_day: Bool, room: Place, hour: Int) -> Text? {
-  children = @children.filter(row => row.is_second_day == is_second_day and row.may_have(hour))
-  staff = @staff.filter(row => row.is_second_day == is_second_day and row.may_have(hour))
-  breaks = @breaks.filter(row => row.is_second_day == is_second_day and row.may_have(hour))
+// Returns none if the room has enough adults.
+fn World.figures(self, is_second_day: Bool, room: Place, slot: Int) -> Text? {
+  children = @children.filter(row => row.is_second_day == is_second_day and row.may_have(slot))
+  staff = @staff.filter(row => row.is_second_day == is_second_day and row.may_have(slot))
+  breaks = @breaks.filter(row => row.is_second_day == is_second_day and row.may_have(slot))
   people: List<Person> = [0, 1, 2, 3, 4]
   present = people.filter(child => children.any(row => row.person == child and row.room == room))
   on_duty = people.filter(adult => {
-    staff.any(row => row.person == adult and row.room == room and row.surely_has(hour))
+    staff.any(row => row.person == adult and row.room == room and row.surely_has(slot))
       and not staff.any(row => row.person == adult and row.room != room)
       and not breaks.any(row => row.person == adult)
   })
@@ -78,45 +117,90 @@ fn World.model(self, is_second_day: Bool, room: Place, hour: Int) -> Text? {
   "{present.size} {required} P{youngest} {on_duty.map(adult => "P{adult}").join(" ")}"
 }
 
-fn Audit.figures_at(self, is_second_day: Bool, room: Place, hour: Int) -> List<Text> {
-  @shortages
-    .filter(each => "{each.date}" == date_text(is_second_day) and each.room == room.name)
-    .filter(shortage => shortage.span.from <= hour * 3600 < shortage.span.to)
-    .flat_map(shortage => copy shortage.intervals)
-    .filter(interval => interval.span.from <= hour * 3600 < interval.span.to)
-    .map(interval => {
-      found = interval.shortfall
-      "{found.children} {found.required} {found.youngest} {found.on_duty.join(" ")}"
-    })
+// A shortage as the model sees it, with the start and the figures of each interval.
+type Stretch { place: Text, from: Int, to: Int, changes: List<(Int, Text)> }
+
+fn World.stretches(self, is_second_day: Bool, room: Place) -> List<Stretch> {
+  place = "{@season.day(is_second_day)} {room.name}"
+  var stretches = List<Stretch>(), before: Text? = none
+  for slot in 0..last_mark {
+    now = @figures(is_second_day, room, slot)
+    if now is some(figures) {
+      from = @season.second_of(is_second_day, slot)
+      if before is none {
+        stretches.push(Stretch { place, from, to: from, changes: [] })
+      }
+
+      edit stretch = stretches[stretches.size - 1]
+      stretch.to = @season.second_of(is_second_day, slot + 1)
+      if now != before { stretch.changes.push((from, figures)) }
+    }
+
+    before = now
+  }
+
+  stretches
+}
+
+fn Shortage.stretch(self) -> Stretch {
+  // Each interval ends where the next begins, or with the shortage.
+  expect @intervals.map(interval => interval.span.to)
+    == @intervals[1..].map(interval => interval.span.from) + [@span.to]
+
+  changes = @intervals.map(interval => {
+    found = interval.shortfall
+    figures = "{found.children} {found.required} {found.youngest} {found.on_duty.join(" ")}"
+    (Int(interval.span.from), figures)
+  })
+
+  Stretch { place: "{@date} {@room}", from: @span.from, to: @span.to, changes }
 }
 
 fn check_against_model(world: World) {
-  audit = world.audit()
-  for is_second_day in [false, true] {
-    for room in Place.all {
-      for hour in [0, 1, 2, 3, 4, 5, 23] {
-        expected: List<Text> = world.model(is_second_day, room, hour).map(text => [text]) else []
-        expect audit.figures_at(is_second_day, room, hour) == expected
-      }
-    }
-  }
+  expected = [false, true].flat_map(is_second_day => {
+    Place.all.flat_map(room => world.stretches(is_second_day, room))
+  })
+
+  expect world.audit().shortages.map(shortage => shortage.stretch()) == expected
 }
+
+const whole_day = ModelRow { is_second_day: true, person: 1, room: :red, start: 0, end: last_mark }
 
 test "the audit agrees with the model" (world: World) { check_against_model(world) }
 
 // Generated rows mostly cancel each other out, so here two adults work steadily beside them.
 test "the audit agrees with the model in a staffed room" (
+  season: Season,
   children: List<ModelRow>,
   away: ModelRow,
 ) {
-  shift = ModelRow { is_second_day: away.is_second_day, person: 0, room: :red, start: 0, end: 5 }
+  shift = ModelRow { ..whole_day, is_second_day: away.is_second_day, person: 0 }
   staff: List<ModelRow> = [shift, ModelRow { ..shift, person: 1, start: 1 }]
-  check_against_model(World { children, staff, breaks: [away] })
-  check_against_model(World { children, staff: staff + [away], breaks: [] })
+  check_against_model(World { season, children, staff, breaks: [away] })
+  check_against_model(World { season, children, staff: staff + [away] })
+}
+
+test "a row with any two times agrees with the model, and is flagged unless they're in order" {
+  season = each(Season.all)
+  marks: List<Mark?> = [none, 0, 1, 2, 3, 4, 5, 6, 7]
+  for start in marks {
+    for end in marks {
+      row = ModelRow { ..whole_day, start, end }
+      for (sheet, world) in [
+        (Sheet.attendance, World { season, children: [row] }),
+        (Sheet.staff, World { season, children: [whole_day], staff: [row] }),
+        (Sheet.breaks, World { season, children: [whole_day], staff: [whole_day], breaks: [row] }),
+      ] {
+        check_against_model(world)
+        expect world.flags(sheet, 0) == not row.is_in_order()
+      }
+    }
+  }
 }
 
 test "the order of the rows doesn't change the shortages" (world: World) {
   reversed = World {
+    season: world.season,
     children: world.children.reversed(),
     staff: world.staff.reversed(),
     breaks: world.breaks.reversed(),
@@ -126,31 +210,60 @@ test "the order of the rows doesn't change the shortages" (world: World) {
 }
 
 test "a handoff at one instant is the same as one adult staying" (
+  season: Season,
   children: List<ModelRow>,
-  at: Hour,
+  at: Mark,
 ) {
-  whole = ModelRow { is_second_day: false, person: 0, room: :red, start: 0, end: 5 }
   halves: List<ModelRow> = [
-    ModelRow { ..whole, end: at },
-    ModelRow { ..whole, person: 1, start: at },
+    ModelRow { ..whole_day, end: at },
+    ModelRow { ..whole_day, person: 0, start: at },
   ]
-  one = World { children, staff: [whole], breaks: [] }.audit()
-  two = World { children, staff: halves, breaks: [] }.audit()
+  one = World { season, children, staff: [whole_day] }.audit()
+  two = World { season, children, staff: halves }.audit()
   expect one.shortages.map(shortage => shortage.span)
     == two.shortages.map(shortage => shortage.span)
 }
 
-fn has_doubt_or_overlap(rows: [ModelRow]) -> Bool {
-  rows.any(row => not (row.start is some(start) and row.end is some(end) and start < end))
-    or rows.any(row => [0, 1, 2, 3, 4].any(hour => {
-      rows.count(other => {
-        (other.is_second_day, other.person) == (row.is_second_day, row.person)
-          and other.surely_has(hour)
-      }) > 1
-    }))
+fn World.flags(self, sheet: Sheet, index: Int) -> Bool {
+  @audit().problems.any(problem => problem.sheet == sheet and problem.line == index + 2)
 }
 
-test "doubtful or overlapping rows are flagged, and no others" (rows: List<ModelRow>) {
-  problems = World { children: rows, staff: rows, breaks: [] }.audit().problems
+fn ModelRow.is_in_order(self) -> Bool {
+  @start is some(start) and @end is some(end) and start < end
+}
+
+fn has_doubt_or_overlap(rows: [ModelRow]) -> Bool {
+  rows.any(row => not row.is_in_order()) or rows.any(row => [0, 1, 2, 3, 4, 5, 6].any(slot => {
+    rows.count(other => {
+      (other.is_second_day, other.person) == (row.is_second_day, row.person)
+        and other.surely_has(slot)
+    }) > 1
+  }))
+}
+
+test "doubtful or overlapping rows are flagged, and no others" (
+  season: Season,
+  rows: List<ModelRow>,
+) {
+  problems = World { season, children: rows, staff: rows }.audit().problems
   expect problems.any(problem => problem.sheet is :staff) == has_doubt_or_overlap(rows)
+}
+
+// Generated rows nearly always include a doubtful one, which would hide a missed overlap.
+test "of any three stays of one person, an overlap is flagged and nothing else" {
+  var stays = List<ModelRow>()
+  for start in 2..6 {
+    for end in start + 1..=6 { stays.push(ModelRow { ..whole_day, start, end }) }
+  }
+
+  first = each(stays)
+  for second in stays {
+    for third in stays {
+      rows: List<ModelRow> = [first, ModelRow { ..second, room: :blue }, third]
+      problems = World { season: :utc, children: rows, staff: rows }.audit().problems
+      for sheet in [Sheet.attendance, :staff] {
+        expect problems.any(problem => problem.sheet == sheet) == has_doubt_or_overlap(rows)
+      }
+    }
+  }
 }
