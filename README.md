@@ -51,9 +51,9 @@ may disappear once the record is corrected.
 | A row ends before it starts | The same, for the whole day |
 | An adult is in two rooms at once | They count in neither |
 | A child is in two rooms at once | They count in both |
-| Someone is in one room twice | They count once |
+| Someone is in one room twice | They count once, unless children.csv repeats the name |
 | A birth date is missing, or after the stay | The child is a newborn |
-| A child is listed twice | They have the younger age |
+| A name is in children.csv twice or more | There may be that many children, all of the youngest age given. Stays that overlap in a room count as different children, up to that many |
 
 These are flagged and used as written: a row whose two times are the same, a break outside its adult's
 working day, a room with staff but no children all day, an empty attendance file, and a ratio that's

@@ -36,8 +36,9 @@ type World {
 const ratio_table = "from_months,children_per_adult\n0,1\n12,2\n24,3"
 
 // Child 0 has no birth date, and child 1 turns one on the second day. They're in order of age.
+// Two children are named P3, one of whom is the oldest of all.
 fn Season.births(self) -> Text {
-  lines = [(1, 12), (2, 19), (3, 36), (4, 48)].map(((child, months)) => {
+  lines = [(1, 12), (2, 19), (3, 36), (3, 60), (4, 48)].map(((child, months)) => {
     "P{child},{@day(true).plus_months(-months) else panic("that's a date")}"
   })
 
@@ -110,11 +111,13 @@ fn World.figures(self, is_second_day: Bool, room: Place, slot: Int) -> Text? {
   })
 
   youngest = try present.first()
+  has_namesakes = children.count(row => row.person == 3 and row.room == room) > 1
+  heads = present.size + if has_namesakes { 1 } else { 0 }
   var required = 0
-  while required * model_ratio(youngest, is_second_day) < present.size { required += 1 }
+  while required * model_ratio(youngest, is_second_day) < heads { required += 1 }
   if on_duty.size >= required { return none }
 
-  "{present.size} {required} P{youngest} {on_duty.map(adult => "P{adult}").join(" ")}"
+  "{heads} {required} P{youngest} {on_duty.map(adult => "P{adult}").join(" ")}"
 }
 
 // A shortage as the model sees it, with the start and the figures of each interval.

@@ -3,6 +3,7 @@
 
 import ./days { Day }
 import ./records { Entry, Records, Visit }
+import ./room { Listings }
 import ./sheets { Problem, Sheet }
 import ./spans { Span }
 import ./wall_clock { WallClock }
@@ -14,12 +15,13 @@ pub fn find_all(records: Records, days: [Day], clock: WallClock) -> List<Problem
   }
 
   for day in days {
-    for _, visits in day.attendance {
-      problems.append(overlapping_visits(:attendance, visits, "Counted in both", clock))
+    for key, visits in day.attendance {
+      listings = records.births.get(key)?.listings else 1
+      problems.append(overlapping_visits(:attendance, visits, listings, "Counted in both", clock))
     }
 
     for _, visits in day.shifts {
-      problems.append(overlapping_visits(:staff, visits, "Counted in neither", clock))
+      problems.append(overlapping_visits(:staff, visits, 1, "Counted in neither", clock))
     }
 
     for key, breaks in day.breaks {
@@ -53,10 +55,13 @@ fn children_without_ages(records: Records) -> List<Problem> {
   problems
 }
 
-// `visits` are one person's for a day. Those with doubtful times have been flagged already.
+const as_namesakes = "Counted as different children, up to the number that children.csv lists"
+
+// `visits` are those of one name for a day. Those with doubtful times have been flagged already.
 fn overlapping_visits(
   sheet: Sheet,
   visits: [Visit],
+  listings: Listings,
   if_two_rooms: Str,
   clock: WallClock,
 ) -> List<Problem> {
@@ -70,7 +75,7 @@ fn overlapping_visits(
     shared = Span { from: entry.span.from, to: min(entry.span.to, earlier.entry.span.to) }
     if shared.from < shared.to {
       (clash, outcome) = if room.key == earlier.room.key {
-        ("in {room.shown} twice", "Counted once")
+        ("in {room.shown} twice", if listings == 1 { "Counted once" } else { as_namesakes })
       } else {
         ("in both {room.shown} and {earlier.room.shown}", if_two_rooms)
       }

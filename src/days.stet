@@ -45,7 +45,7 @@ pub fn Day.rooms(self, births: Map<Text, Birth>) -> List<NamedRoom> {
   for key in @attendance.keys().sorted() {
     visits = @attendance[key]
     for name in rooms_visited(visits) {
-      child = child_in(name, visits, @age_of(key, births))
+      child = @child_in(name, visits, births.get(key))
       rooms.get_or_insert(name.key, NamedRoom { name }).room.children.push(child)
     }
   }
@@ -62,10 +62,7 @@ pub fn Day.rooms(self, births: Map<Text, Birth>) -> List<NamedRoom> {
 }
 
 // Returns none if the child has no birth date, or has one that's after this day.
-fn Day.age_of(self, key: Str, births: Map<Text, Birth>) -> Age? {
-  birth = try births.get(key)
-  age_on(@date, try birth.born)
-}
+fn Day.age_of(self, birth: Birth?) -> Age? { age_on(@date, try birth?.born) }
 
 fn rooms_visited(visits: [Visit]) -> List<Name> {
   var names = visits.map(visit => visit.room).sorted_by(name => name.key)
@@ -74,9 +71,10 @@ fn rooms_visited(visits: [Visit]) -> List<Name> {
 }
 
 // `visits` are all of one child's for the day.
-fn child_in(room: Name, visits: [Visit], age: Age?) -> Child {
+fn Day.child_in(self, room: Name, visits: [Visit], birth: Birth?) -> Child {
   stays = visits.filter(visit => visit.room.key == room.key).map(visit => visit.entry.span)
-  Child { name: visits[0].entry.person.shown, age, stays }
+  name = visits[0].entry.person.shown
+  Child { name, age: @age_of(birth), stays, listings: birth?.listings else 1 }
 }
 
 // `visits` and `breaks` are all of one adult's for the day.

@@ -70,6 +70,32 @@ test "a problem in the records is never all clear, and can't hold a terminal esc
   })
 }
 
+test "two children with one name both count" with scenarios {
+  names = ["Ava", "Bo", "Cy", "Emma", "Emma"]
+  files = Files {
+    ..files_with(
+      names.map(name => "2027-01-05,{name},Red,8:00,16:00").join("\n"),
+      "2027-01-05,Maria,Red,8:00,16:00",
+    ),
+    ratios: "from_months,children_per_adult\n0,4",
+    children: "child,born\nAva,2026-06-01\nBo,2026-06-02\nCy,2026-06-03\n"
+      + "Emma,2026-06-04\nEmma,2026-08-01",
+  }
+
+  expect_report(files, 1, """
+    2027-01-05 Red: short from 08:00 to 16:00 (8 h)
+      08:00-16:00  required 2, on duty 1 (Maria); 5 children at 1:4, set by Emma (5 months)
+
+    Problems in the records
+      children.csv line 6: Emma is also on line 5. Both get the younger age, and both count while their stays overlap
+      attendance.csv line 6: Emma is in Red twice on 2027-01-05 from 08:00 to 16:00 (see line 5). Counted as different children, up to the number that children.csv lists
+
+    Audited 1 day (2027-01-05).
+    Found 1 shortage, 8 h in all.
+    Correct the 2 problems in the records and audit again, as the result may change.
+    """)
+}
+
 test "a gap is found in the hour that's repeated when the clocks go back" with scenarios {
   files = files_with(
     "2026-10-31,Ava,Red,20:00,24:00\n2026-11-01,Ava,Red,00:00,06:00",

@@ -6,6 +6,7 @@
 import time
 import unicode
 import ./ratios { Band, Ratios }
+import ./room { Listings }
 import ./sheets { Problem, Row, Sheet, in_file_order }
 import ./spans { Second, Span }
 import ./wall_clock { WallClock }
@@ -13,8 +14,8 @@ import ./wall_clock { WallClock }
 // Two names with the same key mean the same person or room.
 pub data Name { key: Text, shown: Text }
 
-// `born` is none if the row doesn't give a date.
-pub data Birth { line: Size, born: time.Date? }
+// The latest birth date that's given for a name. `born` is none if that row doesn't give a date.
+pub data Birth { line: Size, born: time.Date?, listings: Listings = 1 }
 
 // A row with two times. If they're doubtful, `span` covers all of the day that the row could mean.
 pub data Entry { line: Size, date: time.Date, person: Name, span: Span, is_certain: Bool }
@@ -130,10 +131,12 @@ fn read_births(text: Str, edit findings: Findings) -> Map<Text, Birth> {
     if kept.line != birth.line {
       findings.flagged.push(
         row.problem(
-          "{child.shown} is also on line {kept.line}. They count as one child, of the younger age"
+          "{child.shown} is also on line {kept.line}. Both get the younger age, and both count"
+            + " while their stays overlap"
         )
       )
-      if birth.is_later_than(kept) { kept = birth }
+      kept.listings += 1
+      if birth.is_later_than(kept) { kept = Birth { ..birth, listings: kept.listings } }
     }
   })
 

@@ -44,8 +44,10 @@ test "a child who is listed twice gets the younger age, in either order" {
   var findings = Findings {}
   births = read_births("child,born\nAva Lee,{first}\nAVA  LEE,{second}", edit findings)
   expect births.values().map(birth => birth.born) == [time.Date.parse(expected)]
+  expect births.values().map(birth => birth.listings) == [2]
   expect described(findings.flagged).has(
-    "children.csv line 3: AVA LEE is also on line 2. They count as one child, of the younger age"
+    "children.csv line 3: AVA LEE is also on line 2. Both get the younger age, and both count"
+      + " while their stays overlap"
   )
 }
 

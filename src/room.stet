@@ -3,8 +3,11 @@
 import ./ratios { Age, ChildrenPerAdult, Months, Ratios, adults_required }
 import ./spans { Second, Span, covers, holds_steady, next_edge }
 
+// How many children may go by one name. It's 1, unless children.csv repeats the name.
+pub type Listings = Int where it >= 1
+
 // `age` is none if the records don't give it. Such a child counts as a newborn.
-pub data Child { name: Text, age: Age?, stays: List<Span> }
+pub data Child { name: Text, age: Age?, stays: List<Span>, listings: Listings = 1 }
 
 pub data Adult {
   name: Text,
@@ -35,6 +38,16 @@ fn Child.is_present(self, at: Second) -> Bool {
   covers(@stays, at)
 }
 
+// Stays that overlap are one child's, unless there may be other children of that name.
+fn Child.heads(self, at: Second) -> Size {
+  claim (result > 0) == @is_present(at)
+
+  // Nobody counts twice.
+  claim result <= @listings
+
+  min(@listings, @stays.count(stay => stay.has(at)))
+}
+
 pub fn Adult.is_on_duty(self, at: Second) -> Bool {
   claim result
     == ((any shift in @shifts { shift.from <= at and at < shift.to })
@@ -46,7 +59,7 @@ pub fn Adult.is_on_duty(self, at: Second) -> Bool {
 
 // The spec's rules, as the claims use them.
 
-spec fn Room.head_count(self, at: Second) -> Int { @children.count(child => child.is_present(at)) }
+spec fn Room.head_count(self, at: Second) -> Int { @children.sum(child => child.heads(at)) }
 
 spec fn Room.duty_count(self, at: Second) -> Int { @adults.count(adult => adult.is_on_duty(at)) }
 
@@ -110,9 +123,10 @@ pub fn Room.shortfall_at(self, ratios: Ratios, at: Second) -> Shortfall? {
   present = @children.filter(child => child.is_present(at))
   youngest = try present.min_by(child => (child.months_old(), child.days_old()))
   children_per_adult = ratios.band_for(youngest.months_old()).children_per_adult
-  required = adults_required(present.size, children_per_adult)
+  children = @children.sum(child => child.heads(at))
+  required = adults_required(children, children_per_adult)
   on_duty = @adults.filter(adult => adult.is_on_duty(at)).map(adult => adult.name)
-  prove present.size == @head_count(at)
+  prove children == @head_count(at)
   prove on_duty.size == @duty_count(at)
   prove @is_youngest(youngest, at)
   prove every child in @children {
@@ -123,7 +137,7 @@ pub fn Room.shortfall_at(self, ratios: Ratios, at: Second) -> Shortfall? {
   if on_duty.size >= required { return none }
 
   Shortfall {
-    children: present.size,
+    children,
     youngest: youngest.name,
     youngest_age: youngest.age,
     children_per_adult,
@@ -180,7 +194,11 @@ proof fn steady_room_is_judged_alike(
     room.has_figures(ratios, at, figures) == room.has_figures(ratios, from, figures)
   }
 
-  count_same(room.children, child => child.is_present(at), child => child.is_present(from))
+  prove every child in room.children { child.heads(at) == child.heads(from) } by {
+    count_same(child.stays, stay => stay.has(at), stay => stay.has(from))
+  }
+
+  sum_same(room.children, child => child.heads(at), child => child.heads(from))
   filter_same(room.adults, adult => adult.is_on_duty(at), adult => adult.is_on_duty(from))
 }
 

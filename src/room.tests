@@ -58,6 +58,14 @@ test "a child of unknown age counts as a newborn" {
     is some(Shortfall { youngest: "Kit", required: 2, .. })
 }
 
+test "overlapping stays count as no more children than have that name" {
+  (listings, expected) = each((1, 1), (2, 2), (3, 3), (4, 3))
+  stay = Span { from: 0, to: 100 }
+  emma = Child { ..child("Emma", 7, 0, 100), stays: [stay, stay, stay], listings }
+  room = Room { children: [emma], adults: [] }
+  expect room.shortfall_at(usual_ratios(), 0)?.children == expected
+}
+
 test "an empty room needs nobody" {
   expect Room { children: [], adults: [] }.shortfall_at(usual_ratios(), 0) is none
 }
