@@ -52,12 +52,12 @@ may disappear once the record is corrected.
 | An adult is in two rooms at once | They count in neither |
 | A child is in two rooms at once | They count in both |
 | Someone is in one room twice | They count once, unless children.csv repeats the name |
+| A break is outside its adult's working day | The name may be wrong, so every room has one adult fewer during it. So may the times, so that adult isn't counted that day |
 | A birth date is missing, or after the stay | The child is a newborn |
 | A name is in children.csv twice or more | There may be that many children, all of the youngest age given. Stays that overlap in a room count as different children, up to that many |
 
-These are flagged and used as written: a row whose two times are the same, a break outside its adult's
-working day, a room with staff but no children all day, an empty attendance file, and a ratio that's
-stricter than a younger child's.
+These are flagged and used as written: a row whose two times are the same, a room with staff but no
+children all day, an empty attendance file, and a ratio that's stricter than a younger child's.
 
 A missing file, broken CSV, an unusable ratio table, or a row with no date, name or room stops the
 audit, and the lines to correct are listed.

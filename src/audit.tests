@@ -92,9 +92,20 @@ fn ModelRow.surely_has(self, slot: Int) -> Bool {
   @start is some(start) and @end is some(end) and start <= slot < end
 }
 
-fn ModelRow.may_have(self, slot: Int) -> Bool {
+fn ModelRow.widest(self) -> (Int, Int) {
   (start, end) = (@start else 0, @end else last_mark)
-  end < start or start <= slot < end
+  if end < start { (0, last_mark) } else { (start, end) }
+}
+
+fn ModelRow.may_have(self, slot: Int) -> Bool { @widest().0 <= slot < @widest().1 }
+
+// It lasts some time, and all of its adult's rows that day are before it, or else all are after it.
+fn World.is_stray(self, pause: ModelRow) -> Bool {
+  shifts =
+    @staff.filter(row => (row.is_second_day, row.person) == (pause.is_second_day, pause.person))
+  (start, end) = pause.widest()
+  start < end
+    and (shifts.all(row => row.widest().1 <= start) or shifts.all(row => end <= row.widest().0))
 }
 
 // Returns none if the room has enough adults.
@@ -102,12 +113,13 @@ fn World.figures(self, is_second_day: Bool, room: Place, slot: Int) -> Text? {
   children = @children.filter(row => row.is_second_day == is_second_day and row.may_have(slot))
   staff = @staff.filter(row => row.is_second_day == is_second_day and row.may_have(slot))
   breaks = @breaks.filter(row => row.is_second_day == is_second_day and row.may_have(slot))
+  strays = @breaks.filter(row => row.is_second_day == is_second_day and @is_stray(row))
   people: List<Person> = [0, 1, 2, 3, 4]
   present = people.filter(child => children.any(row => row.person == child and row.room == room))
   on_duty = people.filter(adult => {
     staff.any(row => row.person == adult and row.room == room and row.surely_has(slot))
       and not staff.any(row => row.person == adult and row.room != room)
-      and not breaks.any(row => row.person == adult)
+      and not (breaks + strays).any(row => row.person == adult)
   })
 
   youngest = try present.first()
@@ -115,9 +127,10 @@ fn World.figures(self, is_second_day: Bool, room: Place, slot: Int) -> Text? {
   heads = present.size + if has_namesakes { 1 } else { 0 }
   var required = 0
   while required * model_ratio(youngest, is_second_day) < heads { required += 1 }
-  if on_duty.size >= required { return none }
+  adults = max(on_duty.size - strays.count(row => row.may_have(slot)), 0)
+  if adults >= required { return none }
 
-  "{heads} {required} P{youngest} {on_duty.map(adult => "P{adult}").join(" ")}"
+  "{heads} {required} {adults} P{youngest} {on_duty.map(adult => "P{adult}").join(" ")}"
 }
 
 // A shortage as the model sees it, with the start and the figures of each interval.
@@ -152,7 +165,8 @@ fn Shortage.stretch(self) -> Stretch {
 
   changes = @intervals.map(interval => {
     found = interval.shortfall
-    figures = "{found.children} {found.required} {found.youngest} {found.on_duty.join(" ")}"
+    figures = "{found.children} {found.required} {found.adults()} {found.youngest} "
+      + found.on_duty.join(" ")
     (Int(interval.span.from), figures)
   })
 

@@ -24,10 +24,7 @@ pub fn find_all(records: Records, days: [Day], clock: WallClock) -> List<Problem
       problems.append(overlapping_visits(:staff, visits, 1, "Counted in neither", clock))
     }
 
-    for key, breaks in day.breaks {
-      problems.append(stray_breaks(breaks, day.shifts.get(key) else []))
-    }
-
+    problems.append(day.stray_breaks().map(entry => stray_break(entry, clock)))
     problems.append(rooms_without_children(day))
   }
 
@@ -91,20 +88,12 @@ fn overlapping_visits(
   problems
 }
 
-// A break outside its adult's working day probably has the wrong name or time, which leaves someone
-// counted as on duty. One between two shifts is fine, as some staff sign out for their breaks.
-fn stray_breaks(breaks: [Entry], shifts: [Visit]) -> List<Problem> {
-  stray = breaks.filter(entry => {
-    not shifts.any(shift => shift.entry.span.from < entry.span.to)
-      or not shifts.any(shift => entry.span.from < shift.entry.span.to)
-  })
-
-  stray.map(entry => Problem {
-    sheet: :breaks,
-    line: entry.line,
-    message: "{entry.person.shown} wasn't at work for this break on {entry.date}, by staff.csv."
-      + " Check the name and the times",
-  })
+fn stray_break(entry: Entry, clock: WallClock) -> Problem {
+  name = entry.person.shown
+  message = "{name} wasn't at work for this break on {entry.date}, by staff.csv."
+    + " Check the name and the times. {name} isn't counted that day, and every room counts"
+    + " one adult fewer {clock.show_span(entry.date, entry.span)}"
+  Problem { sheet: :breaks, line: entry.line, message }
 }
 
 // If a room's sign-in sheet was left out, the room would otherwise pass as empty.

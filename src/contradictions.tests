@@ -54,16 +54,18 @@ test "a break during a shift or between two is fine" {
 }
 
 test "a break with the wrong name, day or time is flagged" {
-  (date, name, times) = each(
-    ("2027-01-05", "Joe", "9:00,9:15"),
-    ("2027-01-06", "Jo", "9:00,9:15"),
-    ("2027-01-05", "Jo", "2:00,2:15"),
-    ("2027-01-05", "Jo", "16:00,16:15"),
+  (date, name, start, end) = each(
+    ("2027-01-05", "Joe", "09:00", "09:15"),
+    ("2027-01-06", "Jo", "09:00", "09:15"),
+    ("2027-01-05", "Jo", "02:00", "02:15"),
+    ("2027-01-05", "Jo", "07:45", "08:00"),
+    ("2027-01-05", "Jo", "16:00", "16:15"),
   )
 
-  expect found(two_rooms, split_shift, "{date},{name},{times}") == [
+  expect found(two_rooms, split_shift, "{date},{name},{start},{end}") == [
     "breaks.csv line 2: {name} wasn't at work for this break on {date}, by staff.csv."
-      + " Check the name and the times",
+      + " Check the name and the times. {name} isn't counted that day, and every room counts"
+      + " one adult fewer from {start} to {end}",
   ]
 }
 

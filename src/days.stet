@@ -58,7 +58,25 @@ pub fn Day.rooms(self, births: Map<Text, Birth>) -> List<NamedRoom> {
     }
   }
 
+  stray_breaks = @stray_breaks().map(entry => entry.span)
+  for _, edit named in rooms { named.room.stray_breaks = stray_breaks }
+
   rooms.values().sorted_by(named => named.name.key)
+}
+
+pub fn Day.stray_breaks(self) -> List<Entry> {
+  @breaks.keys().flat_map(key => {
+    @breaks[key].filter(entry => is_stray(entry, @shifts.get(key) else []))
+  })
+}
+
+// A break outside its adult's working day has the wrong name or the wrong times. So it may be
+// anyone else's, or its adult may have been away at any other time, and both are assumed. A break
+// between two shifts is fine, as some staff sign out for their breaks.
+fn is_stray(entry: Entry, shifts: [Visit]) -> Bool {
+  is_in_working_day = shifts.any(shift => shift.entry.span.from < entry.span.to)
+    and shifts.any(shift => entry.span.from < shift.entry.span.to)
+  entry.span.from < entry.span.to and not is_in_working_day
 }
 
 // Returns none if the child has no birth date, or has one that's after this day.
@@ -96,10 +114,13 @@ fn adult_in(room: Name, visits: [Visit], breaks: [Entry]) -> Adult {
     }
   }
 
+  has_stray_break = breaks.any(entry => is_stray(entry, visits))
   Adult {
     name: visits[0].entry.person.shown,
     shifts: visits
-      .filter(visit => visit.room.key == room.key and visit.entry.is_certain)
+      .filter(
+        visit => visit.room.key == room.key and visit.entry.is_certain and not has_stray_break
+      )
       .map(visit => visit.entry.span),
     breaks: breaks.map(entry => entry.span),
     elsewhere: visits.filter(visit => visit.room.key != room.key).map(visit => visit.entry.span),

@@ -50,6 +50,12 @@ test "a break affects only its own adult and day" {
   expect rooms_at_ten(files) == ["2027-01-05 Red: Maria"]
 }
 
+test "an adult whose break is outside their working day isn't counted, unless it takes no time" {
+  (times, on_duty) = each(("2:00,2:15", ""), ("12:00,12:15", ""), ("12:00,12:00", "Jon"))
+  files = files_with(staff: "2027-01-05,Jon,Red,8:00,12:00", breaks: "2027-01-05,Jon,{times}")
+  expect rooms_at_ten(files) == ["2027-01-05 Red: {on_duty}"]
+}
+
 test "a child who isn't listed, or isn't born yet, has no age" {
   files = files_with("2026-05-31,Ava,Red,8:00,12:00\n2026-05-31,Kit,Red,8:00,12:00")
   expect rooms_at_ten(files) == ["2026-05-31 Red: Ava -1, Kit -1"]
