@@ -12,6 +12,7 @@ pub table TimeError | message: Str {
   malformed         | "isn't a time such as 07:45, 16:30:15 or 4:30 PM"
   skipped           | "was skipped when the clocks went forward"
   repeated          | "came twice when the clocks went back, so it needs a zone, as in 01:30 EST"
+  after_midnight    | "came after the next day had begun, as the clocks went back past midnight"
   wrong_zone        | "ends with something other than AM, PM or the zone that was in use"
 }
 
@@ -23,6 +24,9 @@ pub fn WallClock.day_end(self, date: time.Date) -> Second {
 // Reads H:MM or H:MM:SS, which AM or PM and then the zone's abbreviation may follow. 24:00 is the
 // end of the day. A fraction of a second is refused, since rounding it could hide a shortage.
 pub fn WallClock.read(self, date: time.Date, text: Str) -> Second {
+  // A later time would be left out of the replay.
+  claim if succeeds { result <= @day_end(date) }
+
   if text == "24:00" or text == "24:00:00" { return @day_end(date) }
 
   (time_of_day, abbreviation) = parse(text.upper_ascii()) else fail TimeError.malformed
@@ -38,7 +42,9 @@ pub fn WallClock.read(self, date: time.Date, text: Str) -> Second {
 
   if moments.size > 1 { fail TimeError.repeated }
   moment = moments.first() else fail TimeError.wrong_zone
-  (moment - @zone.start_of_day(date)).seconds()
+  at = (moment - @zone.start_of_day(date)).seconds()
+  if at > @day_end(date) { fail TimeError.after_midnight }
+  at
 }
 
 const clock_characters = ascii_set("0123456789:")

@@ -45,6 +45,13 @@ test "the night when the clocks go back has 25, and a repeated time needs its zo
   expect read_in_new_york("2026-11-01", "24:00") == 25 * 3600
 }
 
+test "a time that came after the next day had begun is refused" {
+  // That night, the clocks went back from 00:01 to 23:01.
+  clock = clock_in("America/St_Johns")
+  expect clock.read(date("2010-11-06"), "23:30 NDT") == 23 * 3600 + 1800
+  expect clock.read(date("2010-11-06"), "23:30 NST") fails :after_midnight
+}
+
 test "a time that's shown reads back the same" {
   clock = clock_in(each("America/New_York", "America/Santiago", "America/Havana"))
   day = date(each("2027-01-05", "2027-03-14", "2026-11-01", "2026-04-04", "2026-09-06"))
