@@ -32,6 +32,11 @@ test "two rows for one person make one person, however the names are typed" {
   expect rooms_at_ten(files) == ["2027-01-05 Red: Ava 7, Maria"]
 }
 
+test "a non-breaking space doesn't make a second adult" {
+  staff = "2027-01-05,Jo Lee,Red,8:00,12:00\n2027-01-05,Jo\u{a0}Lee,Red,8:00,12:00"
+  expect rooms_at_ten(files_with(staff: staff)) == ["2027-01-05 Red: Jo Lee"]
+}
+
 test "a child in two rooms counts in both, and an adult in neither" {
   files = files_with(
     "2027-01-05,Ava,Red,8:00,12:00\n2027-01-05,Ava,Blue,9:00,12:00",

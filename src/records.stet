@@ -54,7 +54,7 @@ pub fn Records.read(files: Files, clock: WallClock) -> Records {
 }
 
 fn read_name(row: Row, column: Str) -> Name {
-  shown = row.cell(column).words().list().join(" ")
+  shown = unicode.words(row.cell(column)).join(" ")
   if shown.is_empty() { fail row.problem("\"{column}\" is blank") }
   Name { key: unicode.name_key(shown), shown }
 }
