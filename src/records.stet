@@ -40,7 +40,26 @@ pub data Unusable { problems: List<Problem> }
 // The problems that stop the audit, and the ones that are only flagged in its report.
 type Findings { fatal: List<Problem> = [], flagged: List<Problem> = [] }
 
+// No row is doubtful or empty, and each listed name has one birth date.
+pub spec fn Records.are_sound(self) -> Bool {
+  (every _, birth in @births { birth.is_sound() })
+    and (every visit in @attendance { visit.entry.is_sound() })
+    and (every visit in @shifts { visit.entry.is_sound() })
+    and (every entry in @breaks { entry.is_sound() })
+}
+
+spec fn Birth.is_sound(self) -> Bool { @born is not none and @listings == 1 }
+
+spec fn Entry.is_sound(self) -> Bool { @is_certain and @span.from < @span.to }
+
 pub fn Records.read(files: Files, clock: WallClock) -> Records {
+  claim if succeeds { result.are_sound() or result.problems.size > 0 }
+
+  // The replay stops at the day's end, so no child may be there after it.
+  claim if succeeds {
+    every visit in result.attendance { visit.entry.span.to <= clock.day_end(visit.entry.date) }
+  }
+
   var findings = Findings {}
   usable_ratios = read_ratios(files.ratios, edit findings)
   births = read_births(files.children, edit findings)
@@ -118,8 +137,12 @@ fn read_ratios(text: Str, edit findings: Findings) -> Ratios? {
 
 // Returns each child's birth by the key of their name.
 fn read_births(text: Str, edit findings: Findings) -> Map<Text, Birth> {
+  claim findings.flagged.size > 0 or every _, birth in result { birth.is_sound() }
+
   var births = Map<Text, Birth>()
   fatal = Sheet.children.each_row(text, row => {
+    invariant findings.flagged.size > 0 or every _, each in births { each.is_sound() }
+
     child = read_name(row, "child")
     birth = Birth { line: row.line, born: time.Date.parse(row.cell("born")) }
     if birth.born is none {
@@ -182,8 +205,16 @@ fn read_visits(
   clock: WallClock,
   edit findings: Findings,
 ) -> List<Visit> {
+  claim findings.flagged.size >= old findings.flagged.size
+  claim findings.flagged.size > 0 or every visit in result { visit.entry.is_sound() }
+  claim every visit in result { visit.entry.span.to <= clock.day_end(visit.entry.date) }
+
   var visits = List<Visit>()
   fatal = layout.sheet.each_row(text, row => {
+    invariant findings.flagged.size >= old findings.flagged.size
+    invariant findings.flagged.size > 0 or every visit in visits { visit.entry.is_sound() }
+    invariant every visit in visits { visit.entry.span.to <= clock.day_end(visit.entry.date) }
+
     entry = read_entry(row, layout, clock, edit findings.flagged)
     visits.push(Visit { entry, room: read_name(row, "room") })
   })
@@ -193,8 +224,14 @@ fn read_visits(
 }
 
 fn read_breaks(text: Str, clock: WallClock, edit findings: Findings) -> List<Entry> {
+  claim findings.flagged.size >= old findings.flagged.size
+  claim findings.flagged.size > 0 or every entry in result { entry.is_sound() }
+
   var breaks = List<Entry>()
   fatal = Sheet.breaks.each_row(text, row => {
+    invariant findings.flagged.size >= old findings.flagged.size
+    invariant findings.flagged.size > 0 or every entry in breaks { entry.is_sound() }
+
     breaks.push(read_entry(row, break_layout, clock, edit findings.flagged))
   })
 
@@ -203,16 +240,41 @@ fn read_breaks(text: Str, clock: WallClock, edit findings: Findings) -> List<Ent
 }
 
 fn read_entry(row: Row, layout: Layout, clock: WallClock, edit flagged: List<Problem>) -> Entry {
+  claim if succeeds { time.Date.parse(row.cell("date")) == result.date }
+
+  // The row is trusted just if both of its times can be read and are in order.
+  claim if succeeds {
+    result.is_certain
+      == (clock.read(result.date, row.cell(layout.start)) returns from
+        and clock.read(result.date, row.cell(layout.end)) returns to
+        and from <= to)
+  }
+
+  claim if succeeds {
+    result.span == widest_span(
+      time_in(row, layout.start, result.date, clock),
+      time_in(row, layout.end, result.date, clock),
+      clock.day_end(result.date),
+    )
+  }
+
+  claim if succeeds { result.span.to <= clock.day_end(result.date) }
+
+  // It's flagged unless it's trusted and covers some time.
+  claim if succeeds {
+    flagged.size == old flagged.size + Int(not result.is_sound())
+  }
+
+  claim flagged.size >= old flagged.size
+
   date = time.Date.parse(row.cell("date")) else fail row.problem(complaint(row, "date", not_a_date))
   person = read_name(row, layout.person)
 
   var doubts = List<Text>()
   start = read_time(row, layout.start, date, clock, edit doubts)
   end = read_time(row, layout.end, date, clock, edit doubts)
-  var span = Span { from: start else 0, to: end else clock.day_end(date) }
-  if doubts.is_empty() and span.to < span.from {
-    // Either time could be the wrong one.
-    span = Span { from: 0, to: clock.day_end(date) }
+  span = widest_span(start, end, clock.day_end(date))
+  if start is some(from) and end is some(to) and to < from {
     doubts.push(
       "\"{layout.end}\" is before \"{layout.start}\" (going past midnight takes two rows)"
     )
@@ -226,6 +288,27 @@ fn read_entry(row: Row, layout: Layout, clock: WallClock, edit flagged: List<Pro
   }
 
   Entry { line: row.line, date, person, span, is_certain: doubts.is_empty() }
+}
+
+// A time is none if it's blank or can't be read.
+fn widest_span(start: Second?, end: Second?, day_end: Second) -> Span {
+  claim if start is some(from) and end is some(to) and from <= to { result == Span { from, to } }
+
+  // Whatever the true times were, they're inside it. If the two are out of order, either is wrong.
+  claim every truth: Span {
+    if truth.to <= day_end
+        and ((start is none or start == truth.from) and (end is none or end == truth.to)
+          or (start is some(from) and end is some(to) and to < from)) {
+      result.from <= truth.from and truth.to <= result.to
+    }
+  }
+
+  if start is some(from) and end is some(to) and to < from { return Span { from: 0, to: day_end } }
+  Span { from: start else 0, to: end else day_end }
+}
+
+spec fn time_in(row: Row, column: Str, date: time.Date, clock: WallClock) -> Second? {
+  if clock.read(date, row.cell(column)) returns at { at } else { none }
 }
 
 // Returns none only if it has added a doubt.
