@@ -170,7 +170,7 @@ fn Shortage.stretch(self) -> Stretch {
     (Int(interval.span.from), figures)
   })
 
-  Stretch { place: "{@date} {@room}", from: @span.from, to: @span.to, changes }
+  Stretch { place: "{@date} {@room.shown}", from: @span.from, to: @span.to, changes }
 }
 
 fn check_against_model(world: World) {

@@ -122,7 +122,7 @@ fn Center.corrected(self) -> Center {
 }
 
 fn shortfall_at(audit: Audit, room: Place, hour: Int) -> Shortfall? {
-  in_room = audit.shortages.filter(shortage => shortage.room == room.name)
+  in_room = audit.shortages.filter(shortage => shortage.room.shown == room.name)
   intervals = in_room.flat_map(shortage => copy shortage.intervals)
   intervals.first_where(interval => interval.span.from <= hour * 3600 < interval.span.to)?.shortfall
 }

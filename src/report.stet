@@ -28,7 +28,7 @@ pub fn render(audit: Audit, clock: WallClock) -> Text {
 fn shortage_lines(shortage: Shortage, clock: WallClock) -> List<Text> {
   date = shortage.date
   when = "{clock.show_span(date, shortage.span)} ({length_text(seconds_in(shortage.span))})"
-  var lines: List<Text> = ["{date} {shortage.room}: short {when}"]
+  var lines: List<Text> = ["{date} {shortage.room.shown}: short {when}"]
   for interval in shortage.intervals {
     times = "{clock.show(date, interval.span.from)}-{clock.show(date, interval.span.to)}"
     lines.push("  {times}  {staffing_text(interval.shortfall)}; {ratio_text(interval.shortfall)}")
