@@ -4,6 +4,7 @@ import time
 import ./ratios { Age, age_on }
 import ./records { Birth, Entry, Name, Records, Visit }
 import ./room { Adult, Child, Room }
+import ./rules
 import ./spans { Second }
 
 // The rows of one date, by the key of each person's name. No list is empty.
@@ -74,6 +75,8 @@ pub fn Day.stray_breaks(self) -> List<Entry> {
 // anyone else's, or its adult may have been away at any other time, and both are assumed. A break
 // between two shifts is fine, as some staff sign out for their breaks.
 fn is_stray(entry: Entry, shifts: [Visit]) -> Bool {
+  claim result == rules.is_outside_work(entry, shifts)
+
   is_in_working_day = shifts.any(shift => shift.entry.span.from < entry.span.to)
     and shifts.any(shift => entry.span.from < shift.entry.span.to)
   entry.span.from < entry.span.to and not is_in_working_day
@@ -90,6 +93,10 @@ fn rooms_visited(visits: [Visit]) -> List<Name> {
 
 // `visits` are all of one child's for the day.
 fn Day.child_in(self, room: Name, visits: [Visit], birth: Birth?) -> Child {
+  require visits.size > 0
+  claim every at: Second { result.heads(at) == rules.heads(visits, birth, room.key, at) }
+  claim result.name == visits[0].entry.person.shown and result.age == rules.age(@date, birth)
+
   stays = visits.filter(visit => visit.room.key == room.key).map(visit => visit.entry.span)
   name = visits[0].entry.person.shown
   Child { name, age: @age_of(birth), stays, listings: birth?.listings else 1 }
@@ -98,6 +105,9 @@ fn Day.child_in(self, room: Name, visits: [Visit], birth: Birth?) -> Child {
 // `visits` and `breaks` are all of one adult's for the day.
 fn adult_in(room: Name, visits: [Visit], breaks: [Entry]) -> Adult {
   require visits.size > 0
+  claim every at: Second {
+    result.is_on_duty(at) == rules.is_on_duty(visits, breaks, room.key, at)
+  }
 
   // A break always takes the adult off duty, even if its record is doubtful.
   claim every at: Second {

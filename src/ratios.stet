@@ -10,6 +10,14 @@ pub data Age { days: Size, months: Months }
 
 // Returns none if the child wasn't born yet.
 pub fn age_on(date: time.Date, born: time.Date) -> Age? {
+  claim (result is none) == (time.days_between(born, date) < 0)
+  claim if result is some(age) { age.days == time.days_between(born, date) }
+
+  // A month is complete on the day of the month that the child was born.
+  claim if result is some(age) {
+    age.months == (date.year - born.year) * 12 + date.month - born.month - Int(date.day < born.day)
+  }
+
   days = try Size.of(time.days_between(born, date))
   Age { days, months: born.months_until(date) }
 }

@@ -43,7 +43,7 @@ fn Child.is_present(self, at: Second) -> Bool {
 }
 
 // Stays that overlap are one child's, unless there may be other children of that name.
-fn Child.heads(self, at: Second) -> Size {
+pub fn Child.heads(self, at: Second) -> Size {
   claim (result > 0) == @is_present(at)
 
   // Nobody counts twice.
