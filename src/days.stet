@@ -1,9 +1,11 @@
 // Sorts the records into days, and each day into its rooms.
 
+part placing
+
 import time
-import ./ratios { Age, age_on }
-import ./records { Birth, Entry, Name, Records, Visit }
-import ./room { Adult, Child, Room }
+import ./ratios { Age, Ratios, age_on }
+import ./records { Birth, Births, Entry, Name, Records, Visit }
+import ./room { Adult, Child, Room, Shortfall }
 import ./rules
 import ./spans { Second }
 
@@ -41,31 +43,53 @@ pub data NamedRoom { name: Name, room: Room = Room { children: [], adults: [] } 
 
 // Returns each room that has a row on this day. Rooms and people are in the order of their names,
 // so that the order of the rows can't decide which of two twins is named in the report.
-pub fn Day.rooms(self, births: Map<Text, Birth>) -> List<NamedRoom> {
-  var rooms = Map<Text, NamedRoom>()
-  for key in @attendance.keys().sorted() {
-    visits = @attendance[key]
-    for name in rooms_visited(visits) {
-      child = @child_in(name, visits, births.get(key))
-      rooms.get_or_insert(name.key, NamedRoom { name }).room.children.push(child)
-    }
+pub fn Day.rooms(self, births: Births) -> List<NamedRoom> {
+  claim every named in result { @is_set_out_in(named.room, named.name.key, births) }
+
+  // A room that's left out had no children, and none comes twice.
+  claim every room: Text {
+    (any named in result { named.name.key == room })
+      or every at: Second { rules.head_count(self, births, room, at) == 0 }
   }
 
-  for key in @shifts.keys().sorted() {
-    visits = @shifts[key]
-    for name in rooms_visited(visits) {
-      adult = adult_in(name, visits, @breaks.get(key) else [])
-      rooms.get_or_insert(name.key, NamedRoom { name }).room.adults.push(adult)
-    }
-  }
+  claim every index in 1..result.size { result[index - 1].name.key < result[index].name.key }
+
+  var rooms = @place_children(births)
+  @place_adults(edit rooms)
 
   stray_breaks = @stray_breaks().map(entry => entry.span)
-  for _, edit named in rooms { named.room.stray_breaks = stray_breaks }
+  prove every at: Second {
+    stray_breaks.count(span => span.has(at)) == rules.stray_count(self, at)
+  }
 
-  rooms.values().sorted_by(named => named.name.key)
+  var in_order = rooms.values().sorted_by(named => named.name.key)
+  prove every named in in_order {
+    rooms.has(named.name.key) and identical(rooms[named.name.key], named)
+  }
+
+  prove every room: Text {
+    rooms.has(room) or every at: Second { rules.head_count(self, births, room, at) == 0 }
+  }
+
+  spec placed = in_order
+  for done, edit named in in_order {
+    invariant every index in 0..placed.size { in_order[index].name == placed[index].name }
+    invariant every index in done..placed.size { identical(in_order[index], placed[index]) }
+    invariant every index in 0..done {
+      @is_set_out_in(in_order[index].room, placed[index].name.key, births)
+    }
+
+    named.room.stray_breaks = stray_breaks
+  }
+
+  in_order
 }
 
 pub fn Day.stray_breaks(self) -> List<Entry> {
+  claim every at: Second {
+    result.count(entry => entry.span.has(at)) == rules.stray_count(self, at)
+  }
+
   @breaks.keys().flat_map(key => {
     @breaks[key].filter(entry => is_stray(entry, @shifts.get(key) else []))
   })
@@ -86,6 +110,11 @@ fn is_stray(entry: Entry, shifts: [Visit]) -> Bool {
 fn Day.age_of(self, birth: Birth?) -> Age? { age_on(@date, try birth?.born) }
 
 fn rooms_visited(visits: [Visit]) -> List<Name> {
+  claim result.all_distinct(name => name.key)
+  claim every room: Text {
+    result.any(name => name.key == room) == has_visited(visits, room)
+  }
+
   var names = visits.map(visit => visit.room).sorted_by(name => name.key)
   names.dedup_by(name => name.key)
   names

@@ -17,6 +17,9 @@ pub data Name { key: Text, shown: Text }
 // The latest birth date that's given for a name. `born` is none if that row doesn't give a date.
 pub data Birth { line: Size, born: time.Date?, listings: Listings = 1 }
 
+// By the key of each child's name.
+pub type Births = Map<Text, Birth>
+
 // A row with two times. If they're doubtful, `span` covers all of the day that the row could mean.
 pub data Entry { line: Size, date: time.Date, person: Name, span: Span, is_certain: Bool }
 
@@ -25,7 +28,7 @@ pub data Visit { entry: Entry, room: Name }
 
 pub data Records {
   ratios: Ratios,
-  births: Map<Text, Birth>,
+  births: Births,
   attendance: List<Visit>,
   shifts: List<Visit>,
   breaks: List<Entry>,
@@ -135,11 +138,10 @@ fn read_ratios(text: Str, edit findings: Findings) -> Ratios? {
   ratios
 }
 
-// Returns each child's birth by the key of their name.
-fn read_births(text: Str, edit findings: Findings) -> Map<Text, Birth> {
+fn read_births(text: Str, edit findings: Findings) -> Births {
   claim findings.flagged.size > 0 or every _, birth in result { birth.is_sound() }
 
-  var births = Map<Text, Birth>()
+  var births = Births()
   fatal = Sheet.children.each_row(text, row => {
     invariant findings.flagged.size > 0 or every _, each in births { each.is_sound() }
 

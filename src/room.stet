@@ -63,13 +63,13 @@ pub fn Adult.is_on_duty(self, at: Second) -> Bool {
 
 // The spec's rules, as the claims use them.
 
-spec fn Room.head_count(self, at: Second) -> Int { @children.sum(child => child.heads(at)) }
+pub spec fn Room.head_count(self, at: Second) -> Int { @children.sum(child => child.heads(at)) }
 
-spec fn Room.duty_count(self, at: Second) -> Int {
+pub spec fn Room.duty_count(self, at: Second) -> Int {
   max(@adults.count(adult => adult.is_on_duty(at)) - @stray_breaks.count(span => span.has(at)), 0)
 }
 
-spec fn Room.is_youngest(self, child: Child, at: Second) -> Bool {
+pub spec fn Room.is_youngest(self, child: Child, at: Second) -> Bool {
   child.is_present(at) and every other in @children {
     if other.is_present(at) {
       (child.months_old(), child.days_old()) <= (other.months_old(), other.days_old())

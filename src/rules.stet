@@ -1,9 +1,11 @@
-// The spec's rules, stated straight from a day's rows. Only claims use them. `room` and `person`
-// are the keys of names.
+// The spec's rules, stated straight from a day's rows. Only claims use them. `room`, `child`
+// and `adult` are the keys of names.
 
 import time
-import ./ratios { Age, age_on }
-import ./records { Birth, Entry, Visit }
+import ./days { Day }
+import ./ratios { Age, Months, Ratios, age_on }
+import ./records { Births, Birth, Entry, Visit }
+import ./room { Shortfall }
 import ./spans { Second }
 
 // A row includes its first time and leaves out its second, so a handoff has no gap and no overlap.
@@ -33,4 +35,75 @@ pub spec fn is_on_duty(shifts: [Visit], breaks: [Entry], room: Str, at: Second) 
     and (every pause in breaks {
       not includes(pause, at) and not is_outside_work(pause, shifts)
     })
+}
+
+pub spec fn heads_of(day: Day, births: Births, child: Str, room: Str, at: Second) -> Int {
+  heads(day.attendance.get(child) else [], births.get(child), room, at)
+}
+
+pub spec fn is_working(day: Day, adult: Str, room: Str, at: Second) -> Bool {
+  is_on_duty(day.shifts.get(adult) else [], day.breaks.get(adult) else [], room, at)
+}
+
+pub spec fn head_count(day: Day, births: Births, room: Str, at: Second) -> Int {
+  day.attendance.keys().sum(child => heads_of(day, births, child, room, at))
+}
+
+pub spec fn stray_count(day: Day, at: Second) -> Int {
+  day.breaks.keys().sum(adult => (day.breaks.get(adult) else []).count(pause => {
+    includes(pause, at) and is_outside_work(pause, day.shifts.get(adult) else [])
+  }))
+}
+
+pub spec fn duty_count(day: Day, room: Str, at: Second) -> Int {
+  max(day.shifts.keys().count(adult => is_working(day, adult, room, at)) - stray_count(day, at), 0)
+}
+
+pub spec fn is_named(day: Day, child: Str, name: Str) -> Bool {
+  any visit in day.attendance.get(child) else [] { visit.entry.person.shown == name }
+}
+
+// In whole months, and then in days. A child of unknown age is a newborn.
+spec fn age_of(day: Day, births: Births, child: Str) -> (Months, Size) {
+  if age(day.date, births.get(child)) is some(known) { (known.months, known.days) } else { (0, 0) }
+}
+
+pub spec fn is_youngest(day: Day, births: Births, child: Str, room: Str, at: Second) -> Bool {
+  heads_of(day, births, child, room, at) > 0 and every other in day.attendance.keys() {
+    heads_of(day, births, other, room, at) == 0
+      or age_of(day, births, child) <= age_of(day, births, other)
+  }
+}
+
+spec fn ratio_of(day: Day, births: Births, ratios: Ratios, child: Str) -> Int {
+  ratios.band_for(age_of(day, births, child).0).children_per_adult
+}
+
+// There are more children than the adults on duty may supervise at the youngest child's ratio.
+pub spec fn is_short(day: Day, births: Births, ratios: Ratios, room: Str, at: Second) -> Bool {
+  any child in day.attendance.keys() {
+    is_youngest(day, births, child, room, at)
+      and head_count(day, births, room, at)
+        > duty_count(day, room, at) * ratio_of(day, births, ratios, child)
+  }
+}
+
+pub spec fn has_figures(
+  day: Day,
+  births: Births,
+  ratios: Ratios,
+  room: Str,
+  at: Second,
+  figures: Shortfall,
+) -> Bool {
+  figures.children == head_count(day, births, room, at)
+    and figures.adults() == duty_count(day, room, at)
+    and figures.required * figures.children_per_adult >= figures.children
+    and (figures.required - 1) * figures.children_per_adult < figures.children
+    and any child in day.attendance.keys() {
+      is_youngest(day, births, child, room, at)
+        and is_named(day, child, figures.youngest)
+        and figures.youngest_age == age(day.date, births.get(child))
+        and figures.children_per_adult == ratio_of(day, births, ratios, child)
+    }
 }
