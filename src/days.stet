@@ -19,20 +19,55 @@ pub data Day {
 
 // Returns each date that has a row, in order.
 pub fn split_into_days(records: Records) -> List<Day> {
+  claim every day in result { rules.is_day_of(day, records) }
+  claim every visit in records.attendance {
+    any day in result { day.date == visit.entry.date }
+  }
+
+  claim every index in 1..result.size { result[index - 1].date < result[index].date }
+
   var days = Map<time.Date, Day>()
-  for visit in records.attendance {
+  for done, visit in records.attendance {
+    invariant holds_rows(days, records.attendance[..done], [], [])
+
     day_of(edit days, visit.entry).attendance.get_or_insert(visit.entry.person.key, []).push(visit)
   }
 
-  for visit in records.shifts {
+  for done, visit in records.shifts {
+    invariant holds_rows(days, records.attendance, records.shifts[..done], [])
+
     day_of(edit days, visit.entry).shifts.get_or_insert(visit.entry.person.key, []).push(visit)
   }
 
-  for entry in records.breaks {
+  for done, entry in records.breaks {
+    invariant holds_rows(days, records.attendance, records.shifts, records.breaks[..done])
+
     day_of(edit days, entry).breaks.get_or_insert(entry.person.key, []).push(entry)
   }
 
   days.values().sorted_by(day => day.date)
+}
+
+// Each of these rows is under its own date and name, and there's nothing else.
+spec fn holds_rows(
+  days: Map<time.Date, Day>,
+  attendance: [Visit],
+  shifts: [Visit],
+  breaks: [Entry],
+) -> Bool {
+  (every visit in attendance { days.has(visit.entry.date) })
+    and (every visit in shifts { days.has(visit.entry.date) })
+    and (every entry in breaks { days.has(entry.date) })
+    and every date, day in days {
+      day.date == date and every person: Text {
+        (day.attendance.get(person) else [])
+            == attendance.filter(visit => rules.is_for(visit.entry, date, person))
+          and (day.shifts.get(person) else [])
+            == shifts.filter(visit => rules.is_for(visit.entry, date, person))
+          and (day.breaks.get(person) else [])
+            == breaks.filter(entry => rules.is_for(entry, date, person))
+      }
+    }
 }
 
 fn day_of(edit days: Map<time.Date, Day>, entry: Entry) -> edit Day {

@@ -4,9 +4,25 @@
 import time
 import ./days { Day }
 import ./ratios { Age, Months, Ratios, age_on }
-import ./records { Births, Birth, Entry, Visit }
+import ./records { Births, Birth, Entry, Records, Visit }
 import ./room { Shortfall }
 import ./spans { Second }
+
+pub spec fn is_for(entry: Entry, date: time.Date, person: Str) -> Bool {
+  entry.date == date and entry.person.key == person
+}
+
+// Under each name, the day has all of that person's rows for its date, and no others.
+pub spec fn is_day_of(day: Day, records: Records) -> Bool {
+  every person: Text {
+    (day.attendance.get(person) else [])
+        == records.attendance.filter(visit => is_for(visit.entry, day.date, person))
+      and (day.shifts.get(person) else [])
+        == records.shifts.filter(visit => is_for(visit.entry, day.date, person))
+      and (day.breaks.get(person) else [])
+        == records.breaks.filter(entry => is_for(entry, day.date, person))
+  }
+}
 
 // A row includes its first time and leaves out its second, so a handoff has no gap and no overlap.
 spec fn includes(entry: Entry, at: Second) -> Bool { entry.span.from <= at and at < entry.span.to }
