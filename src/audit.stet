@@ -2,9 +2,10 @@
 
 import time
 import ./contradictions
-import ./days { split_into_days }
+import ./days { Day, NamedRoom, room_is_judged_by_its_rows, split_into_days }
 import ./records { Name, Records }
 import ./room { Interval, is_reported }
+import ./rules
 import ./sheets { Problem, in_file_order }
 import ./spans { Second, Span }
 import ./wall_clock { WallClock }
@@ -24,18 +25,130 @@ spec fn Shortage.is_filled(self) -> Bool {
 
 pub data Audit { dates: List<time.Date>, shortages: List<Shortage>, problems: List<Problem> }
 
-pub fn Audit.of(records: Records, clock: WallClock) -> Audit {
-  days = split_into_days(records)
-  var shortages = List<Shortage>()
-  for day in days {
-    for named in day.rooms(records.births) {
-      intervals = named.room.replay(records.ratios, clock.day_end(day.date))
-      shortages.append(join_intervals(day.date, named.name, intervals))
+spec fn is_listed(shortages: [Shortage], date: time.Date, room: Str, at: Second) -> Bool {
+  any shortage in shortages {
+    shortage.date == date and shortage.room.key == room and shortage.span.has(at)
+  }
+}
+
+// From the day's first second to its last, a room is listed just when its rows make it short.
+spec fn lists_day(shortages: [Shortage], day: Day, records: Records, day_end: Second) -> Bool {
+  every room: Text { lists_room(shortages, day, records, room, day_end) }
+}
+
+spec fn lists_room(
+  shortages: [Shortage],
+  day: Day,
+  records: Records,
+  room: Str,
+  day_end: Second,
+) -> Bool {
+  every at in 0..day_end {
+    is_listed(shortages, day.date, room, at)
+      == rules.is_short(day, records.births, records.ratios, room, at)
+  }
+}
+
+// It lasts some time within this day, and its figures are those of the rows throughout.
+spec fn Shortage.is_true_of(self, day: Day, records: Records, day_end: Second) -> Bool {
+  @date == day.date
+    and @span.from < @span.to <= day_end
+    and @is_filled()
+    and every interval in @intervals {
+      every at in interval.span.from..interval.span.to {
+        rules.has_figures(day, records.births, records.ratios, @room.key, at, interval.shortfall)
+      }
     }
+}
+
+pub fn Audit.of(records: Records, clock: WallClock) -> Audit {
+  claim every day in split_into_days(records) {
+    lists_day(result.shortages, day, records, clock.day_end(day.date))
+  }
+
+  claim every shortage in result.shortages {
+    any day in split_into_days(records) {
+      shortage.is_true_of(day, records, clock.day_end(day.date))
+    }
+  }
+
+  // No flag is dropped.
+  claim every problem in records.problems { result.problems.has(problem) }
+
+  days = split_into_days(records)
+  prove every later in 0..days.size {
+    every index in 0..later { days[index].date < days[later].date }
+  }
+
+  var shortages = List<Shortage>()
+  for done, day in days {
+    invariant every each in days[..done] {
+      lists_day(shortages, each, records, clock.day_end(each.date))
+    }
+
+    invariant every shortage in shortages {
+      any each in days[..done] { shortage.is_true_of(each, records, clock.day_end(each.date)) }
+    }
+
+    prove every shortage in shortages { shortage.date != day.date }
+    shortages.append(shortages_on(day, records, clock.day_end(day.date)))
   }
 
   problems = in_file_order(records.problems + contradictions.find_all(records, days, clock))
   Audit { dates: days.map(day => day.date), shortages, problems }
+}
+
+fn shortages_on(day: Day, records: Records, day_end: Second) -> List<Shortage> {
+  claim lists_day(result, day, records, day_end)
+  claim every shortage in result { shortage.is_true_of(day, records, day_end) }
+
+  rooms = day.rooms(records.births)
+  prove every later in 0..rooms.size {
+    every index in 0..later { rooms[index].name.key != rooms[later].name.key }
+  }
+
+  var shortages = List<Shortage>()
+  for done, named in rooms {
+    invariant every each in rooms[..done] {
+      lists_room(shortages, day, records, each.name.key, day_end)
+    }
+
+    invariant every shortage in shortages {
+      shortage.is_true_of(day, records, day_end)
+        and any each in rooms[..done] { each.name == shortage.room }
+    }
+
+    prove every shortage in shortages { shortage.room.key != named.name.key }
+    shortages.append(shortages_in(named, day, records, day_end))
+  }
+
+  shortages
+}
+
+fn shortages_in(named: NamedRoom, day: Day, records: Records, day_end: Second) -> List<Shortage> {
+  proved require day.is_set_out_in(named.room, named.name.key, records.births)
+  claim lists_room(result, day, records, named.name.key, day_end)
+  claim every shortage in result {
+    shortage.room == named.name and shortage.is_true_of(day, records, day_end)
+  }
+
+  intervals = named.room.replay(records.ratios, day_end)
+  prove every at in 0..day_end {
+    is_reported(intervals, at)
+      == rules.is_short(day, records.births, records.ratios, named.name.key, at)
+  } by {
+    room_is_judged_by_its_rows(day, records.births, records.ratios, named, at)
+  }
+
+  prove every interval in intervals {
+    every at in interval.span.from..interval.span.to {
+      rules.has_figures(day, records.births, records.ratios, named.name.key, at, interval.shortfall)
+    }
+  } by {
+    room_is_judged_by_its_rows(day, records.births, records.ratios, named, at)
+  }
+
+  join_intervals(day.date, named.name, intervals)
 }
 
 fn join_intervals(date: time.Date, room: Name, intervals: [Interval]) -> List<Shortage> {
@@ -50,6 +163,7 @@ fn join_intervals(date: time.Date, room: Name, intervals: [Interval]) -> List<Sh
     shortage.date == date
       and shortage.room == room
       and shortage.is_filled()
+      and shortage.span.from < shortage.span.to
       and every interval in shortage.intervals { intervals.has(interval) }
   }
 
