@@ -46,6 +46,13 @@ fn read_files(folder: Path) -> Files {
 fn read_sheet(folder: Path, sheet: Sheet) -> Text { io.read_text("{folder}/{sheet.file_name()}") }
 
 fn run(folder: Path) -> u8 {
+  // Neither a shortage nor a problem in the records ever passes for an all-clear.
+  claim if succeeds {
+    last Audit.of returned audit
+      and (result == 0) == (audit.shortages.is_empty() and audit.problems.is_empty())
+      and (result == 1) == not audit.shortages.is_empty()
+  }
+
   clock = WallClock { zone: zone.local(system.time_zone()) }
   audit = Audit.of(Records.read(read_files(folder), clock), clock)
   io.write_stdout(report.render(audit, clock))

@@ -80,7 +80,7 @@ pub spec fn is_named(day: Day, child: Str, name: Str) -> Bool {
 }
 
 // In whole months, and then in days. A child of unknown age is a newborn.
-spec fn age_of(day: Day, births: Births, child: Str) -> (Months, Size) {
+pub spec fn age_of(day: Day, births: Births, child: Str) -> (Months, Size) {
   if age(day.date, births.get(child)) is some(known) { (known.months, known.days) } else { (0, 0) }
 }
 

@@ -1,0 +1,86 @@
+// What must never happen, worded from the rows as they're read. These claims don't use rules.stet
+// or the ratio table, so a mistake in those can't excuse it.
+
+part of audit
+
+spec fn is_in(visit: Visit, date: time.Date, room: Str, at: Second) -> Bool {
+  visit.entry.date == date and visit.room.key == room and visit.entry.span.has(at)
+}
+
+// Every adult who is signed in to the room is on a break, or there are none.
+spec fn is_unattended(records: Records, date: time.Date, room: Str, at: Second) -> Bool {
+  every shift in records.shifts {
+    not is_in(shift, date, room, at) or any pause in records.breaks {
+      pause.date == date and pause.person.key == shift.entry.person.key and pause.span.has(at)
+    }
+  }
+}
+
+// Records.read claims that every stay ends within its day.
+pub proof fn child_left_alone_is_reported(
+  records: Records,
+  clock: WallClock,
+  stay: Visit,
+  at: Second,
+) {
+  require records.attendance.has(stay), stay.entry.span.to <= clock.day_end(stay.entry.date)
+  require stay.entry.span.has(at), is_unattended(records, stay.entry.date, stay.room.key, at)
+  claim if split_into_days(records) returns _ and Audit.of(records, clock) returns audit {
+    is_listed(audit.shortages, stay.entry.date, stay.room.key, at)
+  }
+
+  if split_into_days(records) returns days
+      and days.first_where(day => day.date == stay.entry.date) is some(day) {
+    unattended_child_is_short(day, records, stay, at)
+  }
+}
+
+proof fn unattended_child_is_short(day: Day, records: Records, stay: Visit, at: Second) {
+  require rules.is_day_of(day, records), day.date == stay.entry.date
+  require records.attendance.has(stay), stay.entry.span.has(at)
+  require is_unattended(records, day.date, stay.room.key, at)
+  claim rules.is_short(day, records.births, records.ratios, stay.room.key, at)
+
+  room = stay.room.key
+  prove (day.attendance.get(stay.entry.person.key) else []).has(stay)
+  prove rules.heads_of(day, records.births, stay.entry.person.key, room, at) > 0
+  prove every child in day.attendance.keys() {
+    rules.heads_of(day, records.births, child, room, at) >= 0
+  }
+
+  prove rules.head_count(day, records.births, room, at) > 0
+  prove every adult in day.shifts.keys() { not rules.is_working(day, adult, room, at) }
+  prove rules.stray_count(day, at) >= 0
+  prove rules.duty_count(day, room, at) == 0
+  present =
+    day.attendance.keys().filter(child => rules.heads_of(day, records.births, child, room, at) > 0)
+  prove present.has(stay.entry.person.key)
+  if present.min_by(child => rules.age_of(day, records.births, child)) is some(youngest) {
+    prove rules.is_youngest(day, records.births, youngest, room, at)
+  }
+}
+
+pub proof fn empty_room_is_not_reported(
+  records: Records,
+  clock: WallClock,
+  date: time.Date,
+  room: Str,
+  at: Second,
+) {
+  require every stay in records.attendance { not is_in(stay, date, room, at) }
+  claim if split_into_days(records) returns _ and Audit.of(records, clock) returns audit {
+    not is_listed(audit.shortages, date, room, at)
+  }
+
+  if split_into_days(records) returns days {
+    prove every day in days {
+      if day.date == date {
+        not rules.is_short(day, records.births, records.ratios, room, at)
+      }
+    } by {
+      prove every child in day.attendance.keys() {
+        if day.date == date { rules.heads_of(day, records.births, child, room, at) == 0 }
+      }
+    }
+  }
+}
