@@ -2,6 +2,7 @@
 
 import tzdata
 import ./records { Files }
+import ./report
 import ./sheets { Sheet }
 
 // Rows are for `date` and the day before it. On `date`, the clocks go back by `hours_gained`.
@@ -57,6 +58,10 @@ fn Season.day(self, is_second_day: Bool) -> time.Date {
   time.Date.parse(@date)?.plus_days(if is_second_day { 0 } else { -1 }) else panic("that's a date")
 }
 
+fn Season.clock(self) -> WallClock {
+  WallClock { zone: tzdata.load(@zone) else panic("that's a zone") }
+}
+
 fn Season.second_of(self, is_second_day: Bool, mark: Int) -> Int {
   is_after_change = is_second_day and mark_seconds[mark] >= 3 * 3600
   mark_seconds[mark] + if is_after_change { @hours_gained * 3600 } else { 0 }
@@ -84,7 +89,7 @@ fn World.audit(self) -> Audit {
     breaks: @season.sheet_text("date,adult,unused,start,end", @breaks),
   }
 
-  clock = WallClock { zone: tzdata.load(@season.zone) else panic("that's a zone") }
+  clock = @season.clock()
   Audit.of(Records.read(files, clock), clock)
 }
 
@@ -195,6 +200,38 @@ test "the audit agrees with the model in a staffed room" (
   staff: List<ModelRow> = [shift, ModelRow { ..shift, person: 1, start: 1 }]
   check_against_model(World { season, children, staff, breaks: [away] })
   check_against_model(World { season, children, staff: staff + [away] })
+}
+
+test "the report has each shortage, interval, adult and problem of the audit" (
+  world: World,
+  crowd: Bool,
+) {
+  // A crowd is five children with three adults.
+  everyone = List.filled_by(if crowd { 5 } else { 0 }, person => ModelRow { ..whole_day, person })
+  children = world.children + everyone
+  audit = World { ..world, children, staff: world.staff + everyone.first_items(3) }.audit()
+  clock = world.season.clock()
+  text = report.render(audit, clock)
+  var lines = text.lines().filter(line => not line.is_empty()).reversed()
+  for shortage in audit.shortages {
+    when = clock.show_span(shortage.date, shortage.span)
+    expect lines.pop() is some(line)
+      and line.starts_with("{shortage.date} {shortage.room.shown}: short {when} (")
+    for interval in shortage.intervals {
+      (from, to) = (interval.span.from, interval.span.to)
+      found = interval.shortfall
+      expect lines.pop() is some(line)
+        and line.starts_with("  {clock.show(shortage.date, from)}-{clock.show(shortage.date, to)} ")
+        and line.contains("required {found.required}, on duty {found.adults()}")
+        and line.cut(';').0.contains(found.on_duty.join(", "))
+        and line.contains("; {found.children} child")
+        and line.contains("at 1:{found.children_per_adult}, set by {found.youngest} (")
+    }
+  }
+
+  expect audit.problems.all(problem => lines.any(line => line == "  {problem.describe()}"))
+  expect text.contains("No room was ever short")
+    == (audit.shortages.is_empty() and audit.problems.is_empty())
 }
 
 test "a row with any two times agrees with the model, and is flagged unless they're in order" {

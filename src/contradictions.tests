@@ -46,6 +46,10 @@ test "a child who isn't listed, or isn't born yet, is flagged once" {
   ]
 }
 
+test "a child may come on the day they're born" {
+  expect found("2026-06-01,Ava,Red,8:00,9:00").is_empty()
+}
+
 const split_shift = "2027-01-05,Jo,Red,8:00,12:00\n2027-01-05,Jo,Red,13:00,16:00"
 
 test "a break during a shift or between two is fine" {

@@ -70,6 +70,45 @@ test "a problem in the records is never all clear, and can't hold a terminal esc
   })
 }
 
+test "every shortage and problem of several days and rooms is printed, in order" with scenarios {
+  attendance = """
+    2027-01-07,Kit,Red,9:00,9:30
+    2027-01-05,Ava,Red,8:00,12:00
+    2027-01-05,Ben,Blue,8:00,
+    """
+
+  staff = """
+    2027-01-08,Jo,Red,8:00,9:00
+    2027-01-08,Al,Blue,8:00,9:00
+    2027-01-05,Jo,Red,9:00,11:00
+    2027-01-05,Al,Blue,8:00,23:59:59
+    """
+
+  expect_report(files_with(attendance, staff), 1, """
+    2027-01-05 Blue: short from 23:59:59 to 24:00 (1 s)
+      23:59:59-24:00  required 1, on duty 0; 1 child at 1:4, set by Ben (27 months)
+
+    2027-01-05 Red: short from 08:00 to 09:00 (1 h)
+      08:00-09:00  required 1, on duty 0; 1 child at 1:2, set by Ava (7 months)
+
+    2027-01-05 Red: short from 11:00 to 12:00 (1 h)
+      11:00-12:00  required 1, on duty 0; 1 child at 1:2, set by Ava (7 months)
+
+    2027-01-07 Red: short from 09:00 to 09:30 (30 min)
+      09:00-09:30  required 1, on duty 0; 1 child at 1:2, set by Kit (age unknown)
+
+    Problems in the records
+      attendance.csv line 2: Kit isn't in children.csv, and counts as a newborn
+      attendance.csv line 4: "out" is blank. Ben counts as present on 2027-01-05 from 08:00 to 24:00
+      staff.csv line 2: Red had staff on 2027-01-08, but no child signed in. Is a sheet missing?
+      staff.csv line 3: Blue had staff on 2027-01-08, but no child signed in. Is a sheet missing?
+
+    Audited 3 days (2027-01-05 to 2027-01-08).
+    Found 4 shortages, 2 h 30 min 1 s in all.
+    Correct the 4 problems in the records and audit again, as the result may change.
+    """)
+}
+
 test "two children with one name both count" with scenarios {
   names = ["Ava", "Bo", "Cy", "Emma", "Emma"]
   files = Files {
@@ -150,6 +189,13 @@ test "input that can't be used gives no report" with scenarios {
 
     expect run_command("TZ=Nowhere/Land center").exit_code == 2
     expect run_command("").exit_code == 2
+  })
+}
+
+test "a cell can't forge a line of a refusal" with scenarios {
+  with_center(files_with("\"today\nAll clear\",Ava,Red,08:00,16:00"), () => {
+    result = run_command("center")
+    expect result.exit_code == 2 and result.stderr.lines().size == 2
   })
 }
 

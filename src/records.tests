@@ -51,6 +51,29 @@ test "a child who is listed twice gets the younger age, in either order" {
   )
 }
 
+test "a child who is listed three times gets the youngest age, wherever it comes" {
+  var rows: List<Text> = ["Ava,2024-01-01", "Ava,2025-01-01"]
+  rows.insert(each(0..=2), "Ava,2026-01-01")
+
+  var findings = Findings {}
+  births = read_births("child,born\n{rows.join("\n")}", edit findings)
+  expect births["ava"].born == time.Date.parse("2026-01-01") and births["ava"].listings == 3
+}
+
+test "broken CSV in any file stops the audit" {
+  var files = files_with()
+  edit text = match each(Sheet.all) {
+    :ratios => files.ratios
+    :children => files.children
+    :attendance => files.attendance
+    :staff => files.staff
+    :breaks => files.breaks
+  }
+
+  text.add("one,two,three,four,five,six")
+  expect Records.read(files, utc()) fails Unusable { .. }
+}
+
 test "a birth date that can't be read is flagged" {
   var findings = Findings {}
   _ = read_births("child,born\nAva,2026-02-30", edit findings)

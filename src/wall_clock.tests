@@ -21,6 +21,7 @@ test "times on the 24-hour and the 12-hour clock" {
     ("12:00 PM", 43_200),
     ("07:45 EST", 27_900),
     ("24:00", 86_400),
+    ("24:00:00", 86_400),
   )
 
   expect read_in_new_york("2027-01-05", text) == seconds
