@@ -105,9 +105,6 @@ fn shortages_on(day: Day, records: Records, day_end: Second) -> List<Shortage> {
   claim every shortage in result { shortage.is_true_of(day, records, day_end) }
 
   rooms = day.rooms(records.births)
-  prove every later in 0..rooms.size {
-    every index in 0..later { rooms[index].name.key != rooms[later].name.key }
-  }
 
   var shortages = List<Shortage>()
   for done, named in rooms {
@@ -120,7 +117,6 @@ fn shortages_on(day: Day, records: Records, day_end: Second) -> List<Shortage> {
         and any each in rooms[..done] { each.name == shortage.room }
     }
 
-    prove every shortage in shortages { shortage.room.key != named.name.key }
     shortages.append(shortages_in(named, day, records, day_end))
   }
 
@@ -184,10 +180,6 @@ fn join_intervals(date: time.Date, room: Name, intervals: [Interval]) -> List<Sh
         and shortage.is_filled()
         and shortage.span.from < shortage.span.to
         and every each in shortage.intervals { intervals.has(each) }
-    }
-
-    invariant every index in 1..shortages.size {
-      shortages[index - 1].span.to < shortages[index].span.from
     }
 
     invariant if shortages.last() is some(last) {

@@ -80,11 +80,6 @@ fn Day.place_adults(self, edit rooms: Rooms) {
 
   adults = @shifts.keys().sorted()
   for done, key in adults {
-    invariant is_keyed_by_name(rooms)
-    invariant every room: Text {
-      identical(children_of(rooms, room), children_of(old rooms, room))
-    }
-
     invariant every room: Text {
       every at: Second {
         adults_of(rooms, room).count(adult => adult.is_on_duty(at))

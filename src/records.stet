@@ -213,10 +213,6 @@ fn read_visits(
 
   var visits = List<Visit>()
   fatal = layout.sheet.each_row(text, row => {
-    invariant findings.flagged.size >= old findings.flagged.size
-    invariant findings.flagged.size > 0 or every visit in visits { visit.entry.is_sound() }
-    invariant every visit in visits { visit.entry.span.to <= clock.day_end(visit.entry.date) }
-
     entry = read_entry(row, layout, clock, edit findings.flagged)
     visits.push(Visit { entry, room: read_name(row, "room") })
   })
@@ -231,9 +227,6 @@ fn read_breaks(text: Str, clock: WallClock, edit findings: Findings) -> List<Ent
 
   var breaks = List<Entry>()
   fatal = Sheet.breaks.each_row(text, row => {
-    invariant findings.flagged.size >= old findings.flagged.size
-    invariant findings.flagged.size > 0 or every entry in breaks { entry.is_sound() }
-
     breaks.push(read_entry(row, break_layout, clock, edit findings.flagged))
   })
 

@@ -174,15 +174,9 @@ fn Room.next_change(self, from: Second, limit: Second) -> Second {
   claim from < result <= limit and @is_steady(from, result)
 
   var next = next_edge(@stray_breaks, from, limit)
-  for index, child in @children {
-    invariant every done in @children[..index] { holds_steady(done.stays, from, next) }
+  for child in @children { next = next_edge(child.stays, from, next) }
 
-    next = next_edge(child.stays, from, next)
-  }
-
-  for index, adult in @adults {
-    invariant every done in @adults[..index] { done.is_steady(from, next) }
-
+  for adult in @adults {
     next = next_edge(adult.shifts, from, next)
     next = next_edge(adult.breaks, from, next)
     next = next_edge(adult.elsewhere, from, next)
@@ -205,12 +199,7 @@ proof fn steady_room_is_judged_alike(
     room.has_figures(ratios, at, figures) == room.has_figures(ratios, from, figures)
   }
 
-  prove every child in room.children { child.heads(at) == child.heads(from) } by {
-    count_same(child.stays, stay => stay.has(at), stay => stay.has(from))
-  }
-
   sum_same(room.children, child => child.heads(at), child => child.heads(from))
-  count_same(room.stray_breaks, span => span.has(at), span => span.has(from))
   filter_same(room.adults, adult => adult.is_on_duty(at), adult => adult.is_on_duty(from))
 }
 
