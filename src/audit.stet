@@ -105,7 +105,6 @@ fn shortages_on(day: Day, records: Records, day_end: Second) -> List<Shortage> {
   claim every shortage in result { shortage.is_true_of(day, records, day_end) }
 
   rooms = day.rooms(records.births)
-
   var shortages = List<Shortage>()
   for done, named in rooms {
     invariant every each in rooms[..done] {

@@ -249,7 +249,8 @@ fn read_entry(row: Row, layout: Layout, clock: WallClock, edit flagged: List<Pro
     result.span == widest_span(
       time_in(row, layout.start, result.date, clock),
       time_in(row, layout.end, result.date, clock),
-      clock.day_end(result.date),
+      result.date,
+      clock,
     )
   }
 
@@ -268,7 +269,7 @@ fn read_entry(row: Row, layout: Layout, clock: WallClock, edit flagged: List<Pro
   var doubts = List<Text>()
   start = read_time(row, layout.start, date, clock, edit doubts)
   end = read_time(row, layout.end, date, clock, edit doubts)
-  span = widest_span(start, end, clock.day_end(date))
+  span = widest_span(start, end, date, clock)
   if start is some(from) and end is some(to) and to < from {
     doubts.push(
       "\"{layout.end}\" is before \"{layout.start}\" (going past midnight takes two rows)"
@@ -286,20 +287,23 @@ fn read_entry(row: Row, layout: Layout, clock: WallClock, edit flagged: List<Pro
 }
 
 // A time is none if it's blank or can't be read.
-fn widest_span(start: Second?, end: Second?, day_end: Second) -> Span {
+fn widest_span(start: Second?, end: Second?, date: time.Date, clock: WallClock) -> Span {
   claim if start is some(from) and end is some(to) and from <= to { result == Span { from, to } }
 
   // Whatever the true times were, they're inside it. If the two are out of order, either is wrong.
   claim every truth: Span {
-    if truth.to <= day_end
+    if truth.to <= clock.day_end(date)
         and ((start is none or start == truth.from) and (end is none or end == truth.to)
           or (start is some(from) and end is some(to) and to < from)) {
       result.from <= truth.from and truth.to <= result.to
     }
   }
 
-  if start is some(from) and end is some(to) and to < from { return Span { from: 0, to: day_end } }
-  Span { from: start else 0, to: end else day_end }
+  if start is some(from) and end is some(to) and to < from {
+    return Span { from: 0, to: clock.day_end(date) }
+  }
+
+  Span { from: start else 0, to: end else clock.day_end(date) }
 }
 
 spec fn time_in(row: Row, column: Str, date: time.Date, clock: WallClock) -> Second? {

@@ -130,7 +130,7 @@ pub fn Room.shortfall_at(self, ratios: Ratios, at: Second) -> Shortfall? {
   present = @children.filter(child => child.is_present(at))
   youngest = try present.min_by(child => (child.months_old(), child.days_old()))
   children_per_adult = ratios.band_for(youngest.months_old()).children_per_adult
-  children = @children.sum(child => child.heads(at))
+  children = present.sum(child => if child.listings == 1 { 1 } else { child.heads(at) })
   required = adults_required(children, children_per_adult)
   on_duty = @adults.filter(adult => adult.is_on_duty(at)).map(adult => adult.name)
   on_stray_breaks = min(on_duty.size, @stray_breaks.count(span => span.has(at)))
