@@ -7,6 +7,15 @@
 - **When does a child born on the 31st, or on 29 February, get a month older in a shorter month?**
   On the 1st of the next month, which keeps the younger ratio for a day longer.
 - **Is a shortage that runs past midnight one interval or two?** Two, one under each date.
+- **Is a name that children.csv repeats one child or two?** The records can't say, so it's as many as
+  are listed, where their stays overlap (rule 6). One child whose listing and sign-in were both typed
+  twice then counts as two until that's corrected. A name that's listed once counts once (rule 5).
+- **Whose is a break outside its adult's working day?** It could be anyone's, and that adult's real
+  break could be at any time, so both are assumed (rule 6). That's harsh on a cook or a floater whose
+  break really was outside their time in the rooms. Leave such a break out of breaks.csv.
+- **How far does "the worst" go?** It covers the readings of the rows that are there, on their own
+  dates. README.md lists what's left out. A row whose two times are the same is flagged and covers no
+  time, since an instant must never create a shortage (rule 4).
 
 ## Rules that must always hold
 1. Every moment when a room had too few adults is in the report, however brief, and no other is.

@@ -42,8 +42,8 @@ example/. Rows and columns may be in any order, and other columns are ignored.
   the clocks go back, say which is meant, as in `01:30 EDT` or `01:30 EST`.
 
 ## Missing and contradictory records
-Each is listed in the report with its file and line, and the audit assumes the worst. So a shortage
-may disappear once the record is corrected.
+Each is listed in the report with its file and line, and rules out an all-clear. For those in this
+table, the audit assumes the worst, so a shortage may disappear once the record is corrected.
 
 | Record | What's assumed |
 |-|-|
@@ -59,22 +59,45 @@ may disappear once the record is corrected.
 These are flagged and used as written: a row whose two times are the same, a room with staff but no
 children all day, an empty attendance file, and a ratio that's stricter than a younger child's.
 
+**A correction can still bring a shortage to light,** so audit again after each. The audit doesn't
+guess at:
+- a row that's missing, such as the second half of a stay past midnight, or a room's whole sheet
+- a wrong date or room, or any mistake that leaves the records looking right
+- a second child under a name that children.csv doesn't repeat
+- a ratio that's stricter for older children, where a newborn isn't the worst case
+
 A missing file, broken CSV, an unusable ratio table, or a row with no date, name or room stops the
 audit, and the lines to correct are listed.
 
 ## What's proved, and what's tested
-Given one room's children and adults for a day, with their ages and times, these are proved:
-- The replay's intervals cover exactly the seconds at which the room was short. None is a mere
-  instant, so a handoff can't make one, and none overlaps another.
-- Each interval's figures hold throughout it. A youngest child present sets the ratio, from the table's
-  row for that age, and the adults required round up.
-- Children with no adult on duty are always a shortage. If the ratios never tighten with age, a room
-  that passes meets the ratio of every child in it.
+**Proved, from the rows as they're read to the list of shortages.** src/rules.stet states the rules on
+the rows, with the assumptions in the table above.
+- On each date with attendance, from its first second to its last, a room is in a shortage at just
+  those seconds when its rows make it short. No shortage is a mere instant. A row includes its first
+  time and not its second, so a handoff leaves no gap.
+- Each interval's figures hold throughout it: the children, the number of adults on duty, and the adults
+  required, rounded up. A youngest child present sets the ratio, from the table's row for that age.
+  Ages follow from the birth date that's kept for each name.
+- An adult is never on duty during their break, or in two rooms at once. An adult's name counts at most
+  once in a room, and a child's no more often than the count of listings that's kept for it.
+- A child is always reported if the room has no adult signed in, or only adults on a break. A room with
+  no child never is. These two are worded apart from the rules, in src/harms.stet.
+- If the ratios never tighten with age, a room that passes meets the ratio of every child in it.
 
-Given one adult's rows for a day, it's proved that they're never on duty during a break, or in two rooms
-at once.
+**Proved of doubtful rows.** A row is trusted just if both times can be read and the second isn't
+before the first. Any other is flagged, and covers all of its day that it could mean. An audit's exit
+code is 0 just if it has no shortage and no flag, and 1 just if it has a shortage.
 
-The rest is only tested: reading the files and times, working out ages, gathering rows by day, room and
-person, flagging problems, joining intervals into shortages, and printing the report. The tests compare
-the audit of generated files with a plain model. Five years of 320 children take about two seconds.
-The time grows with the square of one room's rows for one day, so 20,000 of those take half a minute.
+**Checked on every call:** a time that's read isn't past the end of its day.
+
+**Only tested:**
+- Reading: the CSV, the ratio table, the text of dates and times, how long each day is, which names are
+  the same, and counting a repeated name's listings and keeping its latest birth date.
+- Flagging rows that contradict each other, and missing sheets.
+- That mistakes never hide a shortage. The tests make each mistake in the table above, alone and
+  together, in records that are right, and expect a flag and a report at least as bad as the true one.
+- Printing the report, its order, and which adults it names.
+
+The tests also compare the audit of generated files with a plain model, to the second, including on the
+days when the clocks change. Five years of 320 children take about two seconds. The time grows with the
+square of one room's rows for one day, so 20,000 of those take half a minute.
