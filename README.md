@@ -51,7 +51,7 @@ table, the audit assumes the worst, so a shortage may disappear once the record 
 | A row ends before it starts | The same, for the whole day |
 | An adult is in two rooms at once | They count in neither |
 | A child is in two rooms at once | They count in both |
-| Someone is in one room twice | They count once, unless children.csv repeats the name |
+| Someone is in one room twice | They count once, unless they're a child whose name children.csv repeats |
 | A break is outside its adult's working day | The name may be wrong, so every room has one adult fewer during it. So may the times, so that adult isn't counted that day |
 | A birth date is missing, or after the stay | The child is a newborn |
 | A name is in children.csv twice or more | There may be that many children, all of the youngest age given. Stays that overlap in a room count as different children, up to that many |
@@ -62,7 +62,8 @@ children all day, an empty attendance file, and a ratio that's stricter than a y
 **A correction can still bring a shortage to light,** so audit again after each. The audit doesn't
 guess at:
 - a row that's missing, such as the second half of a stay past midnight, or a room's whole sheet
-- a wrong date or room, or any mistake that leaves the records looking right
+- a wrong date or room, a row under someone else's name, or any mistake that leaves the records
+  looking right
 - a second child under a name that children.csv doesn't repeat
 - a ratio that's stricter for older children, where a newborn isn't the worst case
 
