@@ -135,6 +135,24 @@ test "two children with one name both count" with scenarios {
     """)
 }
 
+const ava_and_ben_apart = "{ava_all_day}\n2027-01-05,Ben,Blue,08:00,16:00"
+
+test "an invisible character doesn't let one adult cover two rooms" with scenarios {
+  staff = "2027-01-05,Jo,Red,08:00,16:00\n2027-01-05,Jo\u{200b},Blue,08:00,16:00"
+  with_center(files_with(ava_and_ben_apart, staff), () => {
+    result = run_command("center")
+    expect result.exit_code == 1 and result.stdout.contains("Jo is in both Blue and Red")
+  })
+}
+
+test "a time may have the narrow space that phones and browsers put before PM" with scenarios {
+  staff = "2027-01-05,Jo,Red,8:00\u{202f}AM,4:00\u{202f}PM"
+  expect_report(files_with(ava_all_day, staff), 0, """
+    Audited 1 day (2027-01-05).
+    No room was ever short of adults.
+    """)
+}
+
 test "a break under a misspelt name takes an adult from each room that has none to spare"
     with scenarios {
   files = files_with(
