@@ -13,6 +13,10 @@ test "a spreadsheet's export is read by its headings" {
   expect read_children(text) == ["2 Lee, Ava 2026-06-01", "5 Ben "]
 }
 
+test "a line break in a cell is a space, and counts as a line" {
+  expect read_children("child,born\n\"Ava\nLee\",x\nBen,y") == ["2 Ava Lee x", "4 Ben y"]
+}
+
 test "a row that's refused doesn't stop the others" {
   expect read_children("child,born\n?,\nAva,x\n?,")
     == ["3 Ava x", "children.csv line 2: who?", "children.csv line 4: who?"]
