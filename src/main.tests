@@ -63,9 +63,7 @@ test "a problem in the records is never all clear, and can't hold a terminal esc
   with_center(files_with(ava_all_day, staff), () => {
     result = run_command("center")
     expect result.exit_code == 3
-    expect result.stdout.starts_with(
-      "Problems in the records\n  staff.csv line 3: \"out\" is \u{fffd}c,"
-    )
+    expect result.stdout.starts_with("Problems in the records\n  staff.csv line 3: \"out\" is c,")
     expect result.stdout.contains("Found no shortages, but the records don't rule them out.")
   })
 }

@@ -76,7 +76,7 @@ pub fn Records.read(files: Files, clock: WallClock) -> Records {
 }
 
 fn read_name(row: Row, column: Str) -> Name {
-  shown = unicode.words(row.cell(column)).join(" ")
+  shown = row.cell(column)
   if shown.is_empty() { fail row.problem("\"{column}\" is blank") }
   Name { key: unicode.name_key(shown), shown }
 }

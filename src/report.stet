@@ -21,7 +21,7 @@ pub fn render(audit: Audit, clock: WallClock) -> Text {
 
   lines.append(summary_lines(audit))
 
-  // A cell could hold a line break or a terminal escape, which would forge or hide a line.
+  // A line break or a terminal escape would forge or hide a line, wherever it came from.
   lines.map(line => "{printf.replace_control_chars(line)}\n").join("")
 }
 

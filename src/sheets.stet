@@ -25,7 +25,7 @@ pub fn in_file_order(problems: [Problem]) -> List<Problem> {
   problems.sorted_by(problem => (Int(problem.sheet), problem.line else 0))
 }
 
-// The cells are trimmed, and are in the order of the sheet's columns.
+// The cells have been through `as_seen`, and are in the order of the sheet's columns.
 pub data Row { sheet: Sheet, line: Size, cells: List<Text> }
 
 pub fn Row.cell(self, column: Str) -> Str {
@@ -43,11 +43,11 @@ pub fn Sheet.each_row(self, text: Str, handle: fn(Row) fails Problem) -> List<Pr
   var problems = List<Problem>()
   {
     var reader = csv.named_reader(text, ',')
-    reader.rename_columns(name => name.trim().lower_ascii())
+    reader.rename_columns(name => as_seen(name).lower_ascii())
     positions = @find_columns(reader.names)
     while reader.next() {
-      if reader.row.all(cell => cell.is_blank()) { continue }
-      cells: List<Text> = positions.map(position => copy unicode.trim(reader.row[position]))
+      if reader.row.all(cell => as_seen(cell).is_empty()) { continue }
+      cells = positions.map(position => as_seen(reader.row[position]))
       handle(Row { sheet: self, line: reader.line, cells }) catch problem { problems.push(problem) }
     }
   } catch e {
@@ -72,4 +72,25 @@ fn Sheet.find_columns(self, headings: [Text]) -> List<Size> {
       message: "there's no \"{column}\" column. The first line should be {@columns}",
     }
   })
+}
+
+// Returns what a person sees in a cell: its words, with one plain space between them. Pasted text
+// brings other spaces and invisible marks, which mustn't make one name into two.
+fn as_seen(cell: Str) -> Text {
+  var seen = "", is_after_space = false
+  for character in cell.chars {
+    if character.is_space() {
+      is_after_space = true
+    } else if not is_invisible(character) {
+      if is_after_space and not seen.is_empty() { seen.push(' ') }
+      seen.push_char(character)
+      is_after_space = false
+    }
+  }
+
+  seen
+}
+
+fn is_invisible(character: Char) -> Bool {
+  character.is_unsafe_to_print() or unicode.is_default_ignorable(character)
 }
