@@ -143,6 +143,15 @@ test "an invisible character doesn't let one adult cover two rooms" with scenari
   })
 }
 
+test "nor does another keyboard's apostrophe, hyphen or capital" with scenarios {
+  (one, other) = each(("O'Neil", "O\u{2019}Neil"), ("Jo-Ann", "Jo\u{2011}Ann"), ("Işık", "IŞIK"))
+  staff = "2027-01-05,{one},Red,08:00,16:00\n2027-01-05,{other},Blue,08:00,16:00"
+  with_center(files_with(ava_and_ben_apart, staff), () => {
+    result = run_command("center")
+    expect result.exit_code == 1 and result.stdout.contains("{other} is in both Blue and Red")
+  })
+}
+
 test "a time may have the narrow space that phones and browsers put before PM" with scenarios {
   staff = "2027-01-05,Jo,Red,8:00\u{202f}AM,4:00\u{202f}PM"
   expect_report(files_with(ava_all_day, staff), 0, """
