@@ -36,7 +36,8 @@ example/. Rows and columns may be in any order, and other columns are ignored.
 
 - Write dates as `2027-01-31`, and times as `16:30`, `16:30:15` or `4:30 PM`.
 - Someone is there from the `in` time, and gone at the `out` time.
-- Each person needs a name of their own. Capitals don't matter.
+- Each person needs a name of their own. Capitals and the style of an apostrophe or a hyphen don't
+  matter, but any other difference makes another person, as with Jose and José.
 - Extra spaces and invisible characters are ignored in every cell.
 - A stay that goes past midnight takes two rows, one until `24:00` and one from `00:00`.
 - Times are in the computer's time zone, or the one that `TZ` names. In the hour that's repeated when

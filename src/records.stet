@@ -78,7 +78,24 @@ pub fn Records.read(files: Files, clock: WallClock) -> Records {
 fn read_name(row: Row, column: Str) -> Name {
   shown = row.cell(column)
   if shown.is_empty() { fail row.problem("\"{column}\" is blank") }
-  Name { key: unicode.name_key(shown), shown }
+  Name { key: name_key(shown), shown }
+}
+
+const apostrophes = "`\u{b4}\u{2bb}\u{2bc}\u{2018}\u{2019}\u{2032}\u{ff07}".char_list()
+
+// Keyboards differ in their apostrophes and hyphens, and in which i goes with which capital.
+fn name_key(name: Str) -> Text {
+  var plain = ""
+  for character in name.chars {
+    plain.push_char(match character {
+      'ı' => 'i'
+      _ if apostrophes.has(character) => '\''
+      _ if unicode.category(character) is :dash_punctuation => '-'
+      else => character
+    })
+  }
+
+  unicode.name_key(plain).replace("i\u{307}", "i")  // That's what İ turns into.
 }
 
 // Says what's wrong with a cell, as in `"in" is blank`.

@@ -156,6 +156,11 @@ test "no capital makes a different name, and nor does any kind of dash" {
   }
 }
 
+// A mark may be typed apart from its letter.
+expect key_of("Jose\u{301}") == key_of("JOSÉ")
+expect key_of("ELI\u{307}F") == key_of("ELİF")
+expect key_of("eli\u{307}f") == key_of("ELİF")
+
 test "nor does anything that's typed for an apostrophe" {
   mark = each("`", "\u{b4}", "\u{2bb}", "\u{2bc}", "\u{2018}", "\u{2019}", "\u{2032}", "\u{ff07}")
   expect key_of("O{mark}Neil") == key_of("O'Neil")
