@@ -217,6 +217,23 @@ test "input that can't be used gives no report" with scenarios {
   })
 }
 
+test "ditto marks in a column of notes can't hide a child" with scenarios {
+  attendance = """
+    date,child,room,in,out,note
+    2027-01-05,Ava,Red,8:00,16:00,came by bus
+    2027-01-05,Ben,Red,8:00,16:00,"
+    2027-01-05,Cy,Red,8:00,16:00,"
+    """
+
+  with_center(Files { ..files_with(staff: "2027-01-05,Jo,Red,8:00,16:00"), attendance }, () => {
+    expect run_command("center") == CommandResult {
+      exit_code: 2,
+      stderr: "attendance.csv line 3: a quote mark here joins the next row to this one\n"
+        + "ratio-audit: nothing was audited. Correct the above and try again\n",
+    }
+  })
+}
+
 test "a cell can't forge a line of a refusal" with scenarios {
   with_center(files_with("\"today\nAll clear\",Ava,Red,08:00,16:00"), () => {
     result = run_command("center")
