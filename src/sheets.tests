@@ -31,3 +31,55 @@ test "broken CSV is reported with its line" {
   expect read_children("child,born\nLee, Ava,2026-06-01")
     == ["children.csv line 2: a row has a different number of cells than the header"]
 }
+
+// What a person might type as a note, knowing nothing of CSV's quoting.
+table Note | typed: Str {
+  blank    | ""
+  word     | "late"
+  ditto    | "\""
+  opening  | "\"late"
+  closing  | "late\""
+  quoted   | "\"late\""
+}
+
+// Returns the file's lines, with one more column at `position`.
+fn with_notes(sheet: Sheet, position: Size, notes: [Text]) -> Text {
+  headings: List<Text> = sheet.columns.split(',').map(column => copy column)
+  var rows: List<List<Text>> = [headings]
+  for _ in notes {
+    rows.push(headings.map(column => if column == "date" { "2027-01-05" } else { "x" }))
+  }
+
+  for index, edit row in rows {
+    row.insert(position % (headings.size + 1), if index == 0 { "note" } else { notes[index - 1] })
+  }
+
+  rows.map(row => row.join(",")).join("\n")
+}
+
+// Returns none if the file is refused.
+fn rows_read(sheet: Sheet, text: Str) -> Int? {
+  var count = 0
+  problems = sheet.each_row(text, _ => { count += 1 })
+  if problems.is_empty() { count } else { none }
+}
+
+test "every row that was typed is read, or else the file is refused" {
+  sheet = each(Sheet.attendance, :staff, :breaks)
+  position: Size = each(0..=5)
+  for first in Note.all {
+    for second in Note.all {
+      for third in Note.all {
+        notes: List<Text> = [first.typed, second.typed, third.typed]
+        expect rows_read(sheet, with_notes(sheet, position, notes)) is none | some(3)
+      }
+    }
+  }
+}
+
+test "a spreadsheet's note of several lines is no reason to refuse a file" {
+  note =
+    each("late\nagain", "a, b, c, d, e, f\ng, h, i, j, k, l", "Ill since\n2027-01-04, with a cold")
+  sheet = each(Sheet.all)
+  expect rows_read(sheet, with_notes(sheet, each(0..=5), ["\"{note}\"", ""])) == 2
+}
