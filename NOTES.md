@@ -35,3 +35,5 @@
 - A break between two of an adult's shifts isn't flagged, since some staff sign out for their breaks.
 - Breaks that overlap each other aren't flagged.
 - Rows whose cells are all blank are skipped.
+- A quoted cell may have several lines. But in attendance.csv, staff.csv or breaks.csv, if two of a
+  row's lines each have a date and a whole row's commas, stray quotes have joined them: that's broken CSV.

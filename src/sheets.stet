@@ -1,6 +1,7 @@
 // The five CSV files that the director supplies, and the problems that can be found in them.
 
 import csv
+import time
 import unicode
 
 pub table Sheet | columns: Str {
@@ -47,6 +48,11 @@ pub fn Sheet.each_row(self, text: Str, handle: fn(Row) fails Problem) -> List<Pr
     positions = @find_columns(reader.names)
     while reader.next() {
       if reader.row.all(cell => as_seen(cell).is_empty()) { continue }
+      if @has_joined_rows(reader.row) {
+        message = "a quote mark here joins the next row to this one"
+        fail Problem { sheet: self, line: reader.line, message }
+      }
+
       cells = positions.map(position => as_seen(reader.row[position]))
       handle(Row { sheet: self, line: reader.line, cells }) catch problem { problems.push(problem) }
     }
@@ -72,6 +78,19 @@ fn Sheet.find_columns(self, headings: [Text]) -> List<Size> {
       message: "there's no \"{column}\" column. The first line should be {@columns}",
     }
   })
+}
+
+// Two stray quotes, such as ditto marks, make one cell of the rows between them. A real note may
+// have several lines too, but they don't each have a date and a whole row's commas.
+fn Sheet.has_joined_rows(self, cells: [Text]) -> Bool {
+  if not (cells.any(cell => cell.has('\n')) and @columns.split(',').has("date")) { return false }
+
+  dated_rows = cells.join(",").lines().count(line => {
+    line.count(",") >= cells.size - 1
+      and line.split(',').any(cell => time.Date.parse(as_seen(cell)) is not none)
+  })
+
+  dated_rows > 1
 }
 
 // Returns what a person sees in a cell: its words, with one plain space between them. Pasted text
