@@ -13,6 +13,14 @@ test "a spreadsheet's export is read by its headings" {
   expect read_children(text) == ["2 Lee, Ava 2026-06-01", "5 Ben "]
 }
 
+test "other columns may share a heading" {
+  expect read_children("child,initials,born,initials\nAva,JK,x,JK") == ["2 Ava x"]
+}
+
+test "a blank row is skipped, even before the headings or with too few cells" {
+  expect read_children(",\nchild,born\nAva,x\n \n") == ["3 Ava x"]
+}
+
 test "a line break in a cell is a space, and counts as a line" {
   expect read_children("child,born\n\"Ava\nLee\",x\nBen,y") == ["2 Ava Lee x", "4 Ben y"]
 }
