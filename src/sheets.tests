@@ -91,3 +91,43 @@ test "a spreadsheet's note of several lines is no reason to refuse a file" {
   sheet = each(Sheet.all)
   expect rows_read(sheet, with_notes(sheet, each(0..=5), ["\"{note}\"", ""])) == 2
 }
+
+table Filler | text: Str {
+  nothing    | ""
+  space      | " "
+  initials   | "Initials"
+  lower_case | "initials"
+}
+
+type Width = Int where 1 <= it <= 8
+
+test "other columns and blank rows never change what's read" (
+  columns: List<(Size, Filler)>,
+  blank_rows: List<(Size, Width)>,
+) {
+  var rows: List<List<Text>> = [["child", "born"], ["Ava", "x"], ["Ben", ""]]
+  for (place, filler) in columns {
+    for edit row in rows { row.insert(place % (row.size + 1), filler.text) }
+  }
+
+  for (place, width) in blank_rows {
+    rows.insert(place % (rows.size + 1), List.filled(width, " "))
+  }
+
+  line_of_ava = 1 + (rows.find_where(row => row.has("Ava")) else panic("she has a row"))
+  line_of_ben = 1 + (rows.find_where(row => row.has("Ben")) else panic("he has a row"))
+  expect read_children(rows.map(row => row.join(",")).join("\n"))
+    == ["{line_of_ava} Ava x", "{line_of_ben} Ben "]
+}
+
+// Reading only the first could leave out a second stay or break.
+test "a heading that's needed can't be repeated" {
+  sheet = each(Sheet.all)
+  for column in sheet.columns.split(',') {
+    expect rows_read(sheet, "{sheet.columns}, {column.upper_ascii()}") is none
+  }
+}
+
+test "a row that isn't blank needs a cell for each heading" {
+  expect rows_read(:children, "child,born,note\n{each("Ava", "Ava,x", "Ava,x,,", ",,,x")}") is none
+}
