@@ -43,11 +43,19 @@ pub fn Row.problem(self, message: Str) -> Problem {
 pub fn Sheet.each_row(self, text: Str, handle: fn(Row) fails Problem) -> List<Problem> {
   var problems = List<Problem>()
   {
-    var reader = csv.named_reader(text, ',')
-    reader.rename_columns(name => as_seen(name).lower_ascii())
-    positions = @find_columns(reader.names)
-    while reader.next() {
-      if reader.row.all(cell => as_seen(cell).is_empty()) { continue }
+    var reader = csv.reader(text, ',')
+    headings: List<Text> = if next_filled_row(edit reader) {
+      reader.row.map(cell => as_seen(cell).lower_ascii())
+    } else {
+      []
+    }
+
+    positions = @find_columns(headings)
+    while next_filled_row(edit reader) {
+      if reader.row.size != headings.size {
+        fail csv.ParseError { line: reader.line, kind: :wrong_cell_count }
+      }
+
       if @has_joined_rows(reader.row) {
         message = "a quote mark here joins the next row to this one"
         fail Problem { sheet: self, line: reader.line, message }
@@ -70,8 +78,22 @@ pub fn Sheet.each_row(self, text: Str, handle: fn(Row) fails Problem) -> List<Pr
   problems
 }
 
+// Returns false if only blank rows were left.
+fn next_filled_row(edit reader: csv.Reader) -> Bool {
+  while reader.next() {
+    if reader.row.any(cell => not as_seen(cell).is_empty()) { return true }
+  }
+
+  false
+}
+
+// Other headings may repeat, but a second "start" could hold a break that would go unread.
 fn Sheet.find_columns(self, headings: [Text]) -> List<Size> {
   @columns.split(',').map(column => {
+    if headings.count(heading => heading == column) > 1 {
+      fail Problem { sheet: self, line: none, message: "there's more than one \"{column}\" column" }
+    }
+
     headings.find_where(heading => heading == column) else fail Problem {
       sheet: self,
       line: none,
