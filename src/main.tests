@@ -199,6 +199,21 @@ test "a gap is found in the hour that's repeated when the clocks go back" with s
   })
 }
 
+test "a handoff at midnight is all clear where the clocks skip midnight" with scenarios {
+  files = files_with(
+    "2026-09-05,Ava,Red,20:00,24:00\n2026-09-06,Ava,Red,00:00,06:00",
+    "2026-09-05,Jo,Red,20:00,24:00\n2026-09-06,Al,Red,00:00,06:00",
+  )
+
+  // This is Chile's rule.
+  with_center(files, () => {
+    expect run_command("TZ=CLT4CLST,M9.1.6/24,M4.1.6/24 center") == CommandResult {
+      exit_code: 0,
+      stdout: "Audited 2 days (2026-09-05 to 2026-09-06).\nNo room was ever short of adults.\n",
+    }
+  })
+}
+
 test "input that can't be used gives no report" with scenarios {
   with_center(files_with("2027-01-05,Ava,,08:00,16:00"), () => {
     expect run_command("center") == CommandResult {
