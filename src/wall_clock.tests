@@ -64,3 +64,24 @@ test "whatever is read falls within its day" (day: time.Date, hour: time.Hour, r
   at = clock.read(day, "{hour}:{each("00", rest)}") catch _ { return }
   expect at <= clock.day_end(day)
 }
+
+test "in every zone, a row from 00:00 begins just as the day before's 24:00 ends" {
+  clock = clock_in(each(tzdata.names()))
+  for offset in 0..366 {
+    day = date("2026-01-01").plus_days(offset) else panic("that's a date")
+    for text in ["00:00", "12:00:00 AM"] {
+      at = clock.read(day, text) catch reason {
+        // Like any time that came twice, it then needs its zone.
+        expect reason is :repeated and clock.day_end(day) > 24h.seconds()
+        continue
+      }
+
+      expect at == 0
+    }
+  }
+}
+
+test "the rest of a skipped hour after midnight is still refused" {
+  clock = clock_in("America/Santiago")
+  expect clock.read(date("2026-09-06"), each("00:00:01", "00:30", "00:59:59")) fails :skipped
+}
