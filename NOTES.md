@@ -31,7 +31,7 @@
 - Shortages are listed by date, then room, then time, and problems by file and line.
 - A time with a fraction of a second, one that the clocks skipped, and a repeated one with no zone are
   all unreadable. They're never rounded or guessed. So is the second pass of a time before midnight, where
-  the clocks go back from after midnight.
+  the clocks go back from after midnight. But a `00:00` that the clocks skipped is the start of its day.
 - A break between two of an adult's shifts isn't flagged, since some staff sign out for their breaks.
 - Breaks that overlap each other aren't flagged.
 - Rows whose cells are all blank are skipped.

@@ -33,6 +33,8 @@ pub fn WallClock.read(self, date: time.Date, text: Str) -> Second {
   var moments: List<Moment> = match @zone.to_moment(LocalTime { date, time: time_of_day }) {
     :unique(moment) => [moment]
     :ambiguous(first, second) => [first, second]
+    // 00:00 goes on from the day before's 24:00, even if the clocks went forward just then.
+    :skipped(_, _) if time_of_day.ms_since_midnight() == 0 => [@zone.start_of_day(date)]
     :skipped(_, _) => fail TimeError.skipped
   }
 
