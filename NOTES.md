@@ -16,6 +16,20 @@
 - **How far does "the worst" go?** It covers the readings of the rows that are there, on their own
   dates. README.md lists what's left out. A row whose two times are the same is flagged and covers no
   time, since an instant must never create a shortage (rule 4).
+- **Should these be flagged? Each gets an all-clear today,** because the records could be right.
+  - A stay that ends at 24:00 with no row from 00:00 the next day. Flagging it would also flag a child
+    who did leave at midnight, and the last night of every audit.
+  - An afternoon time with no PM. An adult in from `1:00` to `16:00` counts all morning. Catching it
+    would take the center's opening hours.
+  - A break between two of an adult's shifts, since some staff sign out for their breaks. So for a night
+    worker, `11:00` written for `23:00` isn't noticed.
+  - One adult under two spellings, such as Jose and José, who can then cover two rooms. Catching it
+    would take a list of the staff.
+  - A second break in columns such as `start 2` and `end 2`, which are ignored like any others.
+- **Should a doubtful shift make its adult's breaks doubtful too?** It doesn't: a break is within the
+  working day if any of that adult's rows could put it there. So a blank time can hide a misplaced
+  break, and its shortage, until the blank is corrected. Otherwise one forgotten sign-out would take an
+  adult from every room.
 
 ## Rules that must always hold
 1. Every moment when a room had too few adults is in the report, however brief, and no other is.
@@ -31,8 +45,9 @@
 - Shortages are listed by date, then room, then time, and problems by file and line.
 - A time with a fraction of a second, one that the clocks skipped, and a repeated one with no zone are
   all unreadable. They're never rounded or guessed. So is the second pass of a time before midnight, where
-  the clocks go back from after midnight. But a `00:00` that the clocks skipped is the start of its day.
-- A break between two of an adult's shifts isn't flagged, since some staff sign out for their breaks.
+  the clocks go back from after midnight.
+- The exception is a `00:00` that the clocks skipped, which is the start of its day.
+- Turkish's dotted and dotless i are one letter in a name, since their capitals can't be told apart.
 - Breaks that overlap each other aren't flagged.
 - Rows whose cells are all blank are skipped.
 - A quoted cell may have several lines. But in attendance.csv, staff.csv or breaks.csv, if two of a

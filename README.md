@@ -24,7 +24,8 @@ shortage, 2 if the audit couldn't be done, and 3 if there was no shortage but th
 
 ## The files
 The folder holds five CSV files in UTF-8 (in a spreadsheet, save as "CSV UTF-8"). Start from a copy of
-example/. Rows and columns may be in any order, and other columns are ignored.
+example/. Rows and columns may be in any order, and other columns are ignored. So a second stay or break
+needs a row of its own.
 
 | File | Headings | A row for each |
 |-|-|-|
@@ -34,7 +35,8 @@ example/. Rows and columns may be in any order, and other columns are ignored.
 | staff.csv | `date,adult,room,in,out` | stay of an adult in a room |
 | breaks.csv | `date,adult,start,end` | break |
 
-- Write dates as `2027-01-31`, and times as `16:30`, `16:30:15` or `4:30 PM`.
+- Write dates as `2027-01-31`, and times as `16:30`, `16:30:15` or `4:30 PM`. With no PM, `4:30` is in
+  the morning.
 - Someone is there from the `in` time, and gone at the `out` time.
 - Each person needs a name of their own. Capitals and the style of an apostrophe or a hyphen don't
   matter, but any other difference makes another person, as with Jose and José.
@@ -66,11 +68,12 @@ guess at:
 - a row that's missing, such as the second half of a stay past midnight, or a room's whole sheet
 - a wrong date or room, a row under someone else's name, or any mistake that leaves the records
   looking right
+- a misplaced break that falls between two of its adult's rows, or that a flagged row of theirs could cover
 - a second child under a name that children.csv doesn't repeat
 - a ratio that's stricter for older children, where a newborn isn't the worst case
 
-A missing file, broken CSV, an unusable ratio table, or a row with no date, name or room stops the
-audit, and the lines to correct are listed.
+A missing file, broken CSV, a needed heading that's missing or repeated, an unusable ratio table, or a
+row with no date, name or room stops the audit, and what to correct is listed.
 
 ## What's proved, and what's tested
 **Proved, from the rows as they're read to the list of shortages.** src/rules.stet states the rules on
@@ -94,11 +97,12 @@ code is 0 just if it has no shortage and no flag, and 1 just if it has a shortag
 **Checked on every call:** a time that's read isn't past the end of its day.
 
 **Only tested:**
-- Reading: the CSV, the ratio table, the text of dates and times, how long each day is, which names are
-  the same, and counting a repeated name's listings and keeping its latest birth date.
+- Reading: the CSV, that none of its rows is left out, the ratio table, the text of dates and times, how
+  long each day is, which names are the same, and counting a repeated name's listings and keeping its
+  latest birth date.
 - Flagging rows that contradict each other, and missing sheets.
-- That mistakes never hide a shortage. The tests make each mistake in the table above, alone and
-  together, in records that are right, and expect a flag and a report at least as bad as the true one.
+- That the mistakes in the table above don't hide a shortage. The tests make up to one for each person,
+  in records that are right, and expect a flag and a report at least as bad as the true one.
 - Printing the report, its order, and which adults it names.
 
 The tests also compare the audit of generated files with a plain model, to the second, including on the
