@@ -181,6 +181,53 @@ test "a break under a misspelt name takes an adult from each room that has none 
     """)
 }
 
+// Five infants at 1:4, who need two adults from 08:00 to 17:00.
+fn infants_with(staff: Str, breaks: Str = "") -> Files {
+  names = ["Ava", "Ben", "Cy", "Dee", "Eli"]
+  attendance = names.map(name => "2027-01-05,{name},Infants,08:00,17:00").join("\n")
+  Files {
+    ..files_with(attendance, staff, breaks),
+    ratios: "from_months,children_per_adult\n0,4\n18,6\n36,10\n",
+    children: "child,born\nAva,2026-06-01\nBen,2026-04-10\nCy,2026-03-02\nDee,2026-02-20\n"
+      + "Eli,2026-01-15\n",
+  }
+}
+
+const jo_all_day = "2027-01-05,Jo,Infants,07:00,18:00"
+const jo_and_sam = "{jo_all_day}\n2027-01-05,Sam,Infants,07:00,18:00"
+
+test "a floater's break after her time in the rooms is flagged, and makes no shortage"
+    with scenarios {
+  files = infants_with(
+    "{jo_and_sam}\n2027-01-05,Flo,Infants,12:00,13:00",
+    "2027-01-05,Jo,12:00,13:00\n2027-01-05,Flo,13:00,13:30",
+  )
+
+  expect_report(files, 3, """
+    Problems in the records
+      breaks.csv line 3: Flo's break on 2027-01-05 is outside their time in the rooms. Check the name and the times, and remove the row if both are right
+
+    Audited 1 day (2027-01-05).
+    Found no shortages, but the records don't rule them out.
+    Correct the 1 problem in the records and audit again, as the result may change.
+    """)
+}
+
+test "the break of someone who is in no room adds nothing to a real shortage" with scenarios {
+  files = infants_with(jo_and_sam, "2027-01-05,Sam,12:00,12:30\n2027-01-05,Pat,12:15,12:45")
+  expect_report(files, 1, """
+    2027-01-05 Infants: short from 12:00 to 12:30 (30 min)
+      12:00-12:30  required 2, on duty 1 (Jo); 5 children at 1:4, set by Ava (7 months)
+
+    Problems in the records
+      breaks.csv line 3: Pat's break on 2027-01-05 is outside their time in the rooms. Check the name and the times, and remove the row if both are right
+
+    Audited 1 day (2027-01-05).
+    Found 1 shortage, 30 min in all.
+    Correct the 1 problem in the records and audit again, as the result may change.
+    """)
+}
+
 test "a gap is found in the hour that's repeated when the clocks go back" with scenarios {
   files = files_with(
     "2026-10-31,Ava,Red,20:00,24:00\n2026-11-01,Ava,Red,00:00,06:00",
