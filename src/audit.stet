@@ -5,7 +5,7 @@ part harms
 import time
 import ./contradictions
 import ./days { Day, NamedRoom, room_is_judged_by_its_rows, split_into_days }
-import ./records { Name, Records, Visit }
+import ./records { Entry, Name, Records, Visit }
 import ./room { Interval, is_reported }
 import ./rules
 import ./sheets { Problem, in_file_order }

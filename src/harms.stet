@@ -84,3 +84,61 @@ pub proof fn empty_room_is_not_reported(
     }
   }
 }
+
+// A trusted row has the adult in the room, no row has them elsewhere, and no break of their own
+// could cover that second.
+spec fn is_at_post(records: Records, adult: Str, date: time.Date, room: Str, at: Second) -> Bool {
+  (any shift in records.shifts {
+    shift.entry.person.key == adult and shift.entry.is_certain and is_in(shift, date, room, at)
+  })
+    and (every shift in records.shifts {
+      not has_adult(shift.entry, adult, date, at) or shift.room.key == room
+    })
+    and (every pause in records.breaks { not has_adult(pause, adult, date, at) })
+}
+
+spec fn has_adult(entry: Entry, adult: Str, date: time.Date, at: Second) -> Bool {
+  entry.person.key == adult and entry.date == date and entry.span.has(at)
+}
+
+// No shortage comes from leaving out an adult who was there, whatever breaks the others took, or
+// they took at other times.
+pub proof fn adults_at_their_posts_all_count(
+  records: Records,
+  clock: WallClock,
+  adults: [Text],
+  shortage: Shortage,
+  interval: Interval,
+  at: Second,
+) {
+  require shortage.intervals.has(interval), interval.span.has(at)
+  require adults.all_distinct(adult => adult)
+  require every adult in adults {
+    is_at_post(records, adult, shortage.date, shortage.room.key, at)
+  }
+
+  claim if split_into_days(records) returns _ and Audit.of(records, clock) returns audit {
+    if audit.shortages.has(shortage) { interval.shortfall.adults() >= adults.size }
+  }
+
+  if split_into_days(records) returns days {
+    prove every day in days {
+      if day.date == shortage.date { rules.duty_count(day, shortage.room.key, at) >= adults.size }
+    } by {
+      if day.date == shortage.date {
+        day_counts_adults(day, records, adults, shortage.room.key, at)
+      }
+    }
+  }
+}
+
+proof fn day_counts_adults(day: Day, records: Records, adults: [Text], room: Str, at: Second) {
+  require rules.is_day_of(day, records), adults.all_distinct(adult => adult)
+  require every adult in adults { is_at_post(records, adult, day.date, room, at) }
+  claim rules.duty_count(day, room, at) >= adults.size
+
+  working = day.shifts.keys().filter(adult => rules.is_working(day, adult, room, at))
+  prove every adult in adults { rules.is_working(day, adult, room, at) }
+  prove every adult in adults { working.has(adult) }
+  pigeonhole(adults, adult => adult, working)
+}
