@@ -10,9 +10,6 @@
 - **Is a name that children.csv repeats one child or two?** The records can't say, so it's as many as
   are listed, where their stays overlap (rule 6). One child whose listing and sign-in were both typed
   twice then counts as two until that's corrected. A name that's listed once counts once (rule 5).
-- **Whose is a break outside its adult's working day?** It could be anyone's, and that adult's real
-  break could be at any time, so both are assumed (rule 6). That's harsh on a cook or a floater whose
-  break really was outside their time in the rooms. Leave such a break out of breaks.csv.
 - **How far does "the worst" go?** It covers the readings of the rows that are there, on their own
   dates. README.md lists what's left out. A row whose two times are the same is flagged and covers no
   time, since an instant must never create a shortage (rule 4).
@@ -28,8 +25,7 @@
   - A second break in columns such as `start 2` and `end 2`, which are ignored like any others.
 - **Should a doubtful shift make its adult's breaks doubtful too?** It doesn't: a break is within the
   working day if any of that adult's rows could put it there. So a blank time can hide a misplaced
-  break, and its shortage, until the blank is corrected. Otherwise one forgotten sign-out would take an
-  adult from every room.
+  break, and its shortage, until the blank is corrected.
 
 ## Rules that must always hold
 1. Every moment when a room had too few adults is in the report, however brief, and no other is.
@@ -37,8 +33,10 @@
 3. Someone on a break never counts as on duty.
 4. A handoff recorded at a single instant never creates a shortage.
 5. Nobody counts twice in a room, and no adult counts in two rooms at once.
-6. A missing or contradictory record is flagged, and the audit assumes the worst about it. It never
-   leads to an all-clear.
+6. A missing or contradictory record is flagged, and the audit assumes the worst about it, apart from
+   those that README.md says are used as written, such as a break outside its adult's working day.
+7. A flagged row never leads to an all-clear.
+8. A break never takes anyone off duty but the adult it names, and only while it could have lasted.
 
 ## Other rules
 - Of children with the same birth date, the report names the first by name.

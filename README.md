@@ -56,12 +56,16 @@ table, the audit assumes the worst, so a shortage may disappear once the record 
 | An adult is in two rooms at once | They count in neither |
 | A child is in two rooms at once | They count in both |
 | Someone is in one room twice | They count once, unless they're a child whose name children.csv repeats |
-| A break is outside its adult's working day | The name may be wrong, so every room has one adult fewer during it. So may the times, so that adult isn't counted that day |
 | A birth date is missing, or after the stay | The child is a newborn |
 | A name is in children.csv twice or more | There may be that many children, all of the youngest age given. Stays that overlap in a room count as different children, up to that many |
 
 These are flagged and used as written: a row whose two times are the same, a room with staff but no
 children all day, an empty attendance file, and a ratio that's stricter than a younger child's.
+
+So is **a break outside its adult's working day,** since the records can't tell a floater's own break
+from a wrong name or time. It takes nobody else off duty, and leaves that adult's time in the rooms
+alone. This is an exception to assuming the worst: correcting such a row can bring a shortage to light.
+If the name and the times are right, remove the row.
 
 **A correction can still bring a shortage to light,** so audit again after each. The audit doesn't
 guess at:
@@ -87,7 +91,10 @@ the rows, with the assumptions in the table above.
 - An adult is never on duty during their break, or in two rooms at once. An adult's name counts at most
   once in a room, and a child's no more often than the count of listings that's kept for it.
 - A child is always reported if the room has no adult signed in, or only adults on a break. A room with
-  no child never is. These two are worded apart from the rules, in src/harms.stet.
+  no child never is.
+- A break never takes anyone off duty but the adult it names, and only while it could have lasted: a
+  shortage counts every adult who is surely in that room, in no other, and not on a break of their own.
+  This point and the one before are worded apart from the rules, in src/harms.stet.
 - If the ratios never tighten with age, a room that passes meets the ratio of every child in it.
 
 **Proved of doubtful rows.** A row is trusted just if both times can be read and the second isn't

@@ -118,13 +118,12 @@ fn World.figures(self, is_second_day: Bool, room: Place, slot: Int) -> Text? {
   children = @children.filter(row => row.is_second_day == is_second_day and row.may_have(slot))
   staff = @staff.filter(row => row.is_second_day == is_second_day and row.may_have(slot))
   breaks = @breaks.filter(row => row.is_second_day == is_second_day and row.may_have(slot))
-  strays = @breaks.filter(row => row.is_second_day == is_second_day and @is_stray(row))
   people: List<Person> = [0, 1, 2, 3, 4]
   present = people.filter(child => children.any(row => row.person == child and row.room == room))
   on_duty = people.filter(adult => {
     staff.any(row => row.person == adult and row.room == room and row.surely_has(slot))
       and not staff.any(row => row.person == adult and row.room != room)
-      and not (breaks + strays).any(row => row.person == adult)
+      and not breaks.any(row => row.person == adult)
   })
 
   youngest = try present.first()
@@ -132,10 +131,9 @@ fn World.figures(self, is_second_day: Bool, room: Place, slot: Int) -> Text? {
   heads = present.size + if has_namesakes { 1 } else { 0 }
   var required = 0
   while required * model_ratio(youngest, is_second_day) < heads { required += 1 }
-  adults = max(on_duty.size - strays.count(row => row.may_have(slot)), 0)
-  if adults >= required { return none }
+  if on_duty.size >= required { return none }
 
-  "{heads} {required} {adults} P{youngest} {on_duty.map(adult => "P{adult}").join(" ")}"
+  "{heads} {required} {on_duty.size} P{youngest} {on_duty.map(adult => "P{adult}").join(" ")}"
 }
 
 // A shortage as the model sees it, with the start and the figures of each interval.
@@ -170,7 +168,7 @@ fn Shortage.stretch(self) -> Stretch {
 
   changes = @intervals.map(interval => {
     found = interval.shortfall
-    figures = "{found.children} {found.required} {found.adults()} {found.youngest} "
+    figures = "{found.children} {found.required} {found.on_duty.size} {found.youngest} "
       + found.on_duty.join(" ")
     (Int(interval.span.from), figures)
   })
@@ -222,7 +220,7 @@ test "the report has each shortage, interval, adult and problem of the audit" (
       found = interval.shortfall
       expect lines.pop() is some(line)
         and line.starts_with("  {clock.show(shortage.date, from)}-{clock.show(shortage.date, to)} ")
-        and line.contains("required {found.required}, on duty {found.adults()}")
+        and line.contains("required {found.required}, on duty {found.on_duty.size}")
         and line.cut(';').0.contains(found.on_duty.join(", "))
         and line.contains("; {found.children} child")
         and line.contains("at 1:{found.children_per_adult}, set by {found.youngest} (")
@@ -284,6 +282,12 @@ fn World.flags(self, sheet: Sheet, index: Int) -> Bool {
 
 fn ModelRow.is_in_order(self) -> Bool {
   @start is some(start) and @end is some(end) and start < end
+}
+
+test "a break is flagged just if it's doubtful or outside its adult's working day" (world: World) {
+  for index, pause in world.breaks {
+    expect world.flags(:breaks, index) == (not pause.is_in_order() or world.is_stray(pause))
+  }
 }
 
 fn has_doubt_or_overlap(rows: [ModelRow]) -> Bool {

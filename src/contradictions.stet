@@ -24,7 +24,7 @@ pub fn find_all(records: Records, days: [Day], clock: WallClock) -> List<Problem
       problems.append(overlapping_visits(:staff, visits, 1, "Counted in neither", clock))
     }
 
-    problems.append(day.stray_breaks().map(entry => stray_break(entry, clock)))
+    problems.append(day.stray_breaks().map(entry => stray_break(entry)))
     problems.append(rooms_without_children(day))
   }
 
@@ -88,11 +88,9 @@ fn overlapping_visits(
   problems
 }
 
-fn stray_break(entry: Entry, clock: WallClock) -> Problem {
-  name = entry.person.shown
-  message = "{name} wasn't at work for this break on {entry.date}, by staff.csv."
-    + " Check the name and the times. {name} isn't counted that day, and every room counts"
-    + " one adult fewer {clock.show_span(entry.date, entry.span)}"
+fn stray_break(entry: Entry) -> Problem {
+  message = "{entry.person.shown}'s break on {entry.date} is outside their time in the rooms."
+    + " Check the name and the times, and remove the row if both are right"
   Problem { sheet: :breaks, line: entry.line, message }
 }
 

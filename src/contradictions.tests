@@ -67,9 +67,8 @@ test "a break with the wrong name, day or time is flagged" {
   )
 
   expect found(two_rooms, split_shift, "{date},{name},{start},{end}") == [
-    "breaks.csv line 2: {name} wasn't at work for this break on {date}, by staff.csv."
-      + " Check the name and the times. {name} isn't counted that day, and every room counts"
-      + " one adult fewer from {start} to {end}",
+    "breaks.csv line 2: {name}'s break on {date} is outside their time in the rooms."
+      + " Check the name and the times, and remove the row if both are right",
   ]
 }
 

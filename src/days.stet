@@ -92,12 +92,7 @@ pub fn Day.rooms(self, births: Births) -> List<NamedRoom> {
   var rooms = @place_children(births)
   @place_adults(edit rooms)
 
-  stray_breaks = @stray_breaks().map(entry => entry.span)
-  prove every at: Second {
-    stray_breaks.count(span => span.has(at)) == rules.stray_count(self, at)
-  }
-
-  var in_order = rooms.values().sorted_by(named => named.name.key)
+  in_order = rooms.values().sorted_by(named => named.name.key)
   prove every named in in_order {
     rooms.has(named.name.key) and identical(rooms[named.name.key], named)
   }
@@ -106,33 +101,20 @@ pub fn Day.rooms(self, births: Births) -> List<NamedRoom> {
     rooms.has(room) or every at: Second { rules.head_count(self, births, room, at) == 0 }
   }
 
-  spec placed = in_order
-  for done, edit named in in_order {
-    invariant every index in 0..placed.size { in_order[index].name == placed[index].name }
-    invariant every index in done..placed.size { identical(in_order[index], placed[index]) }
-    invariant every index in 0..done {
-      @is_set_out_in(in_order[index].room, placed[index].name.key, births)
-    }
-
-    named.room.stray_breaks = stray_breaks
-  }
-
   in_order
 }
 
 pub fn Day.stray_breaks(self) -> List<Entry> {
-  claim every at: Second {
-    result.count(entry => entry.span.has(at)) == rules.stray_count(self, at)
-  }
+  claim every pause: Entry { result.has(pause) == rules.is_stray(self, pause) }
 
   @breaks.keys().flat_map(key => {
     @breaks[key].filter(entry => is_stray(entry, @shifts.get(key) else []))
   })
 }
 
-// A break outside its adult's working day has the wrong name or the wrong times. So it may be
-// anyone else's, or its adult may have been away at any other time, and both are assumed. A break
-// between two shifts is fine, as some staff sign out for their breaks.
+// A break outside its adult's working day may have the wrong name or times, or be a floater's. The
+// records can't say which, so it's only flagged. A break between two shifts is fine, as some staff
+// sign out for their breaks.
 fn is_stray(entry: Entry, shifts: [Visit]) -> Bool {
   claim result == rules.is_outside_work(entry, shifts)
 
@@ -188,13 +170,10 @@ fn adult_in(room: Name, visits: [Visit], breaks: [Entry]) -> Adult {
     }
   }
 
-  has_stray_break = breaks.any(entry => is_stray(entry, visits))
   Adult {
     name: visits[0].entry.person.shown,
     shifts: visits
-      .filter(
-        visit => visit.room.key == room.key and visit.entry.is_certain and not has_stray_break
-      )
+      .filter(visit => visit.room.key == room.key and visit.entry.is_certain)
       .map(visit => visit.entry.span),
     breaks: breaks.map(entry => entry.span),
     elsewhere: visits.filter(visit => visit.room.key != room.key).map(visit => visit.entry.span),

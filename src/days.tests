@@ -55,10 +55,10 @@ test "a break affects only its own adult and day" {
   expect rooms_at_ten(files) == ["2027-01-05 Red: Maria"]
 }
 
-test "an adult whose break is outside their working day isn't counted, unless it takes no time" {
-  (times, on_duty) = each(("2:00,2:15", ""), ("12:00,12:15", ""), ("12:00,12:00", "Jon"))
+test "an adult whose break is outside their working day still counts" {
+  times = each("02:00,02:15", "12:00,12:15", "12:00,12:00")
   files = files_with(staff: "2027-01-05,Jon,Red,8:00,12:00", breaks: "2027-01-05,Jon,{times}")
-  expect rooms_at_ten(files) == ["2027-01-05 Red: {on_duty}"]
+  expect rooms_at_ten(files) == ["2027-01-05 Red: Jon"]
 }
 
 test "a child who isn't listed, or isn't born yet, has no age" {

@@ -50,7 +50,6 @@ proof fn unattended_child_is_short(day: Day, records: Records, stay: Visit, at: 
 
   prove rules.head_count(day, records.births, room, at) > 0
   prove every adult in day.shifts.keys() { not rules.is_working(day, adult, room, at) }
-  prove rules.stray_count(day, at) >= 0
   prove rules.duty_count(day, room, at) == 0
   present =
     day.attendance.keys().filter(child => rules.heads_of(day, records.births, child, room, at) > 0)
@@ -118,7 +117,7 @@ pub proof fn adults_at_their_posts_all_count(
   }
 
   claim if split_into_days(records) returns _ and Audit.of(records, clock) returns audit {
-    if audit.shortages.has(shortage) { interval.shortfall.adults() >= adults.size }
+    if audit.shortages.has(shortage) { interval.shortfall.on_duty.size >= adults.size }
   }
 
   if split_into_days(records) returns days {

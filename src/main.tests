@@ -160,23 +160,19 @@ test "a time may have the narrow space that phones and browsers put before PM" w
     """)
 }
 
-test "a break under a misspelt name takes an adult from each room that has none to spare"
-    with scenarios {
+test "a break under a misspelt name is flagged, and takes no adult from any room" with scenarios {
   files = files_with(
     "2027-01-05,Ava,Red,8:00,16:00\n2027-01-05,Ben,Blue,8:00,16:00",
     "2027-01-05,Maria,Red,8:00,16:00\n2027-01-05,Jo,Blue,8:00,16:00\n2027-01-05,Al,Blue,8:00,16:00",
     "2027-01-05,Mraia,12:00,12:30",
   )
 
-  expect_report(files, 1, """
-    2027-01-05 Red: short from 12:00 to 12:30 (30 min)
-      12:00-12:30  required 1, on duty 0 (Maria, less 1 who may be on a break); 1 child at 1:2, set by Ava (7 months)
-
+  expect_report(files, 3, """
     Problems in the records
-      breaks.csv line 2: Mraia wasn't at work for this break on 2027-01-05, by staff.csv. Check the name and the times. Mraia isn't counted that day, and every room counts one adult fewer from 12:00 to 12:30
+      breaks.csv line 2: Mraia's break on 2027-01-05 is outside their time in the rooms. Check the name and the times, and remove the row if both are right
 
     Audited 1 day (2027-01-05).
-    Found 1 shortage, 30 min in all.
+    Found no shortages, but the records don't rule them out.
     Correct the 1 problem in the records and audit again, as the result may change.
     """)
 }

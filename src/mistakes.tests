@@ -114,10 +114,16 @@ fn Center.audit(self) -> Audit {
   Audit.of(Records.read(files, utc()), utc())
 }
 
+// A break outside its adult's working day is used as written, so the real one can't be allowed for.
+fn Teacher.corrected(self) -> Teacher {
+  is_misplaced = @mistake is some(:break_misspelt | :break_at_night)
+  Teacher { ..self, pause: if is_misplaced { none } else { @pause }, mistake: none }
+}
+
 fn Center.corrected(self) -> Center {
   Center {
     pupils: @pupils.map(pupil => Pupil { ..pupil, mistake: none }),
-    teachers: @teachers.map(teacher => Teacher { ..teacher, mistake: none }),
+    teachers: @teachers.map(teacher => teacher.corrected()),
   }
 }
 
@@ -140,7 +146,7 @@ fn check_worst_is_assumed(center: Center) {
       expect shortfall_at(audit, room, hour) is some(assumed)
         and assumed.children >= real.children
         and assumed.required >= real.required
-        and assumed.adults() <= real.adults()
+        and assumed.on_duty.size <= real.on_duty.size
     }
   }
 }
@@ -171,8 +177,8 @@ test "the same, for each mistake and each pair of them, in a room that's one adu
   steady = Teacher { room: :red, shift: morning, pause: none }
   for mistake in of_adult {
     away = Teacher { ..steady, pause: Hours { from: 10, to: 11 }, mistake }
-    center = Center { pupils: [baby], teachers: [steady, away] }
-    expect shortfall_at(center.corrected().audit(), :red, 10)?.adults() == 1
-    check_worst_is_assumed(center)
+    right = Center { pupils: [baby], teachers: [steady, Teacher { ..away, mistake: none }] }
+    expect shortfall_at(right.corrected().audit(), :red, 10)?.on_duty.size == 1
+    check_worst_is_assumed(Center { pupils: [baby], teachers: [steady, away] })
   }
 }

@@ -38,10 +38,8 @@ fn shortage_lines(shortage: Shortage, clock: WallClock) -> List<Text> {
 }
 
 fn staffing_text(shortfall: Shortfall) -> Text {
-  away = shortfall.on_stray_breaks
-  less = if away == 0 { "" } else { ", less {away} who may be on a break" }
-  names = if shortfall.on_duty.is_empty() { "" } else { " ({shortfall.on_duty.join(", ")}{less})" }
-  "required {shortfall.required}, on duty {shortfall.adults()}{names}"
+  names = if shortfall.on_duty.is_empty() { "" } else { " ({shortfall.on_duty.join(", ")})" }
+  "required {shortfall.required}, on duty {shortfall.on_duty.size}{names}"
 }
 
 fn ratio_text(shortfall: Shortfall) -> Text {

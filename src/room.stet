@@ -16,8 +16,7 @@ pub data Adult {
   elsewhere: List<Span> = [],  // When the records also put them in another room.
 }
 
-// A stray break is one that could be anybody's, so each takes one adult off duty.
-pub data Room { children: List<Child>, adults: List<Adult>, stray_breaks: List<Span> = [] }
+pub data Room { children: List<Child>, adults: List<Adult> }
 
 // The figures for a moment at which a room has too few adults.
 pub data Shortfall {
@@ -27,10 +26,7 @@ pub data Shortfall {
   children_per_adult: ChildrenPerAdult,
   required: Int,
   on_duty: List<Text>,
-  on_stray_breaks: Size = 0,  // How many of those don't count.
 }
-
-pub fn Shortfall.adults(self) -> Int { @on_duty.size - @on_stray_breaks }
 
 fn Child.days_old(self) -> Size { @age?.days else 0 }
 
@@ -66,7 +62,7 @@ pub fn Adult.is_on_duty(self, at: Second) -> Bool {
 pub spec fn Room.head_count(self, at: Second) -> Int { @children.sum(child => child.heads(at)) }
 
 pub spec fn Room.duty_count(self, at: Second) -> Int {
-  max(@adults.count(adult => adult.is_on_duty(at)) - @stray_breaks.count(span => span.has(at)), 0)
+  @adults.count(adult => adult.is_on_duty(at))
 }
 
 pub spec fn Room.is_youngest(self, child: Child, at: Second) -> Bool {
@@ -91,7 +87,7 @@ pub spec fn Room.is_short(self, ratios: Ratios, at: Second) -> Bool {
 pub spec fn Room.has_figures(self, ratios: Ratios, at: Second, figures: Shortfall) -> Bool {
   figures.children == @head_count(at)
     and figures.on_duty == @adults.filter(adult => adult.is_on_duty(at)).map(adult => adult.name)
-    and figures.on_duty.size - figures.on_stray_breaks == @duty_count(at)
+    and figures.on_duty.size == @duty_count(at)
     and figures.required * figures.children_per_adult >= figures.children
     and (figures.required - 1) * figures.children_per_adult < figures.children
     and any child in @children {
@@ -133,17 +129,15 @@ pub fn Room.shortfall_at(self, ratios: Ratios, at: Second) -> Shortfall? {
   children = present.sum(child => if child.listings == 1 { 1 } else { child.heads(at) })
   required = adults_required(children, children_per_adult)
   on_duty = @adults.filter(adult => adult.is_on_duty(at)).map(adult => adult.name)
-  on_stray_breaks = min(on_duty.size, @stray_breaks.count(span => span.has(at)))
-  adults = on_duty.size - on_stray_breaks
   prove children == @head_count(at)
-  prove adults == @duty_count(at)
+  prove on_duty.size == @duty_count(at)
   prove @is_youngest(youngest, at)
   prove every child in @children {
     if @is_youngest(child, at) { child.months_old() == youngest.months_old() }
   }
 
-  prove (adults < required) == @is_over_ratio(ratios, youngest, at)
-  if adults >= required { return none }
+  prove (on_duty.size < required) == @is_over_ratio(ratios, youngest, at)
+  if on_duty.size >= required { return none }
 
   Shortfall {
     children,
@@ -152,14 +146,12 @@ pub fn Room.shortfall_at(self, ratios: Ratios, at: Second) -> Shortfall? {
     children_per_adult,
     required,
     on_duty,
-    on_stray_breaks,
   }
 }
 
 // Nobody comes or goes strictly between the two times.
 spec fn Room.is_steady(self, from: Second, to: Second) -> Bool {
   (every child in @children { holds_steady(child.stays, from, to) })
-    and holds_steady(@stray_breaks, from, to)
     and every adult in @adults { adult.is_steady(from, to) }
 }
 
@@ -173,7 +165,7 @@ fn Room.next_change(self, from: Second, limit: Second) -> Second {
   require from < limit
   claim from < result <= limit and @is_steady(from, result)
 
-  var next = next_edge(@stray_breaks, from, limit)
+  var next = limit
   for child in @children { next = next_edge(child.stays, from, next) }
 
   for adult in @adults {

@@ -44,13 +44,18 @@ pub spec fn is_outside_work(pause: Entry, shifts: [Visit]) -> Bool {
       or (every shift in shifts { shift.entry.span.to <= pause.span.from }))
 }
 
+pub spec fn is_stray(day: Day, pause: Entry) -> Bool {
+  any adult in day.breaks.keys() {
+    (day.breaks.get(adult) else []).has(pause)
+      and is_outside_work(pause, day.shifts.get(adult) else [])
+  }
+}
+
 // `shifts` and `breaks` are one adult's.
 pub spec fn is_on_duty(shifts: [Visit], breaks: [Entry], room: Str, at: Second) -> Bool {
   (any shift in shifts { includes(shift.entry, at) and shift.entry.is_certain })
     and (every shift in shifts { not includes(shift.entry, at) or shift.room.key == room })
-    and (every pause in breaks {
-      not includes(pause, at) and not is_outside_work(pause, shifts)
-    })
+    and (every pause in breaks { not includes(pause, at) })
 }
 
 pub spec fn heads_of(day: Day, births: Births, child: Str, room: Str, at: Second) -> Int {
@@ -65,14 +70,8 @@ pub spec fn head_count(day: Day, births: Births, room: Str, at: Second) -> Int {
   day.attendance.keys().sum(child => heads_of(day, births, child, room, at))
 }
 
-pub spec fn stray_count(day: Day, at: Second) -> Int {
-  day.breaks.keys().sum(adult => (day.breaks.get(adult) else []).count(pause => {
-    includes(pause, at) and is_outside_work(pause, day.shifts.get(adult) else [])
-  }))
-}
-
 pub spec fn duty_count(day: Day, room: Str, at: Second) -> Int {
-  max(day.shifts.keys().count(adult => is_working(day, adult, room, at)) - stray_count(day, at), 0)
+  day.shifts.keys().count(adult => is_working(day, adult, room, at))
 }
 
 pub spec fn is_named(day: Day, child: Str, name: Str) -> Bool {
@@ -113,7 +112,7 @@ pub spec fn has_figures(
   figures: Shortfall,
 ) -> Bool {
   figures.children == head_count(day, births, room, at)
-    and figures.adults() == duty_count(day, room, at)
+    and figures.on_duty.size == duty_count(day, room, at)
     and figures.required * figures.children_per_adult >= figures.children
     and (figures.required - 1) * figures.children_per_adult < figures.children
     and any child in day.attendance.keys() {
