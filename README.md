@@ -98,8 +98,9 @@ the rows, with the assumptions in the table above.
 - If the ratios never tighten with age, a room that passes meets the ratio of every child in it.
 
 **Proved of doubtful rows.** A row is trusted just if both times can be read and the second isn't
-before the first. Any other is flagged, and covers all of its day that it could mean. An audit's exit
-code is 0 just if it has no shortage and no flag, and 1 just if it has a shortage.
+before the first. Any other is flagged, and covers all of its day that it could mean. A break outside
+its adult's working day is always flagged. An audit's exit code is 0 just if it has no shortage and no
+flag, and 1 just if it has a shortage.
 
 **Checked on every call:** a time that's read isn't past the end of its day.
 

@@ -77,6 +77,9 @@ pub fn Audit.of(records: Records, clock: WallClock) -> Audit {
   // No flag is dropped.
   claim every problem in records.problems { result.problems.has(problem) }
 
+  // A break outside its adult's working day changes no figure, so only its flag stops an all-clear.
+  claim every day in split_into_days(records) { rules.flags_stray_breaks(result.problems, day) }
+
   days = split_into_days(records)
   prove every later in 0..days.size {
     every index in 0..later { days[index].date < days[later].date }

@@ -4,17 +4,22 @@
 import ./days { Day }
 import ./records { Entry, Records, Visit }
 import ./room { Listings }
+import ./rules
 import ./sheets { Problem, Sheet }
 import ./spans { Span }
 import ./wall_clock { WallClock }
 
 pub fn find_all(records: Records, days: [Day], clock: WallClock) -> List<Problem> {
+  claim every day in days { rules.flags_stray_breaks(result, day) }
+
   var problems = children_without_ages(records)
   if records.attendance.is_empty() {
     problems.push(Problem { sheet: :attendance, line: none, message: "no child ever signed in" })
   }
 
-  for day in days {
+  for done, day in days {
+    invariant every each in days[..done] { rules.flags_stray_breaks(problems, each) }
+
     for key, visits in day.attendance {
       listings = records.births.get(key)?.listings else 1
       problems.append(overlapping_visits(:attendance, visits, listings, "Counted in both", clock))

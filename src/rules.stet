@@ -6,6 +6,7 @@ import ./days { Day }
 import ./ratios { Age, Months, Ratios, age_on }
 import ./records { Births, Birth, Entry, Records, Visit }
 import ./room { Shortfall }
+import ./sheets { Problem }
 import ./spans { Second }
 
 pub spec fn is_for(entry: Entry, date: time.Date, person: Str) -> Bool {
@@ -48,6 +49,13 @@ pub spec fn is_stray(day: Day, pause: Entry) -> Bool {
   any adult in day.breaks.keys() {
     (day.breaks.get(adult) else []).has(pause)
       and is_outside_work(pause, day.shifts.get(adult) else [])
+  }
+}
+
+pub spec fn flags_stray_breaks(problems: [Problem], day: Day) -> Bool {
+  every pause: Entry {
+    not is_stray(day, pause)
+      or any problem in problems { problem.sheet is :breaks and problem.line == pause.line }
   }
 }
 
