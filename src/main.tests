@@ -224,6 +224,66 @@ test "the break of someone who is in no room adds nothing to a real shortage" wi
     """)
 }
 
+test "an afternoon shift with no PM doesn't cover the morning" with scenarios {
+  expect_report(infants_with("{jo_all_day}\n2027-01-05,Sam,Infants,1:00,5:00 PM"), 1, """
+    2027-01-05 Infants: short from 08:00 to 17:00 (9 h)
+      08:00-17:00  required 2, on duty 1 (Jo); 5 children at 1:4, set by Ava (7 months)
+
+    Problems in the records
+      staff.csv line 3: "in" is 1:00, which could be morning or afternoon, so it needs AM or PM. Sam isn't counted by this row, or in any other room, on 2027-01-05 from 00:00 to 17:00
+
+    Audited 1 day (2027-01-05).
+    Found 1 shortage, 9 h in all.
+    Correct the 1 problem in the records and audit again, as the result may change.
+    """)
+}
+
+test "a break that could be morning or afternoon lasts all day" with scenarios {
+  expect_report(infants_with(jo_and_sam, "2027-01-05,Sam,1:00,1:30"), 1, """
+    2027-01-05 Infants: short from 08:00 to 17:00 (9 h)
+      08:00-17:00  required 2, on duty 1 (Jo); 5 children at 1:4, set by Ava (7 months)
+
+    Problems in the records
+      breaks.csv line 2: "start" is 1:00, which could be morning or afternoon, so it needs AM or PM, and "end" is 1:30, which could be morning or afternoon, so it needs AM or PM. Sam counts as on a break on 2027-01-05 from 00:00 to 24:00
+
+    Audited 1 day (2027-01-05).
+    Found 1 shortage, 9 h in all.
+    Correct the 1 problem in the records and audit again, as the result may change.
+    """)
+}
+
+test "a child who could have left in the morning or the afternoon stays until midnight"
+    with scenarios {
+  var files = infants_with(jo_and_sam)
+  files.attendance = files.attendance.replace("Ava,Infants,08:00,17:00", "Ava,Infants,8:00,5:59:59")
+  expect_report(files, 1, """
+    2027-01-05 Infants: short from 18:00 to 24:00 (6 h)
+      18:00-24:00  required 1, on duty 0; 1 child at 1:4, set by Ava (7 months)
+
+    Problems in the records
+      attendance.csv line 2: "out" is 5:59:59, which could be morning or afternoon, so it needs AM or PM. Ava counts as present on 2027-01-05 from 08:00 to 24:00
+
+    Audited 1 day (2027-01-05).
+    Found 1 shortage, 6 h in all.
+    Correct the 1 problem in the records and audit again, as the result may change.
+    """)
+}
+
+test "a night's times are all clear if they leave no doubt, and other columns are ignored"
+    with scenarios {
+  staff = """
+    2027-01-05,Jo,Infants,0:30,01:00
+    2027-01-05,Flo,Infants,1:00 AM,6:00
+    2027-01-05,Sam,Infants,6:00,1:00 PM
+    """
+
+  attendance = "date,child,room,in,out,initials,notes 2\n2027-01-05,Ava,Infants,0:30,13:00,JL,\n"
+  expect_report(Files { ..infants_with(staff), attendance }, 0, """
+    Audited 1 day (2027-01-05).
+    No room was ever short of adults.
+    """)
+}
+
 test "a gap is found in the hour that's repeated when the clocks go back" with scenarios {
   files = files_with(
     "2026-10-31,Ava,Red,20:00,24:00\n2026-11-01,Ava,Red,00:00,06:00",
