@@ -85,3 +85,33 @@ test "the rest of a skipped hour after midnight is still refused" {
   clock = clock_in("America/Santiago")
   expect clock.read(date("2026-09-06"), each("00:00:01", "00:30", "00:59:59")) fails :skipped
 }
+
+// People leave off AM and PM, and the records then hold nothing else to tell the two apart.
+test "a time from 06:00 to 17:59 with no AM or PM is read as it was meant, or else refused" {
+  (clock, day) = (clock_in("America/New_York"), date("2027-01-05"))
+  ending = each("", ":00", " EST", ":00 est")
+  for minutes in 6 * 60..18 * 60 {
+    hour_on_dial = (minutes / 60 - 1) % 12 + 1
+    text = "{hour_on_dial}:{(minutes % 60).zero_pad(2)}{ending}"
+    at = clock.read(day, text) catch reason {
+      expect minutes >= 13 * 60
+      expect reason.message == "could be morning or afternoon, so it needs AM or PM"
+      continue
+    }
+
+    expect at == minutes * 60
+  }
+}
+
+test "any time is read as it was meant, if it has a two-digit hour, or AM or PM" {
+  (clock, day) = (clock_in("America/New_York"), date("2027-01-05"))
+  (seconds, zone_name) = (each("", ":00"), each("", " EST"))
+  for minutes in 0..24 * 60 {
+    (hour, rest) = (minutes / 60, "{(minutes % 60).zero_pad(2)}{seconds}")
+    on_dial = "{(hour + 11) % 12 + 1}:{rest}"
+    half = if hour < 12 { "AM" } else { "PM" }
+    for text in ["{hour.zero_pad(2)}:{rest}", "{on_dial} {half}", "{on_dial}{half.lower_ascii()}"] {
+      expect clock.read(day, "{text}{zone_name}") == minutes * 60
+    }
+  }
+}
