@@ -16,8 +16,6 @@
 - **Should these be flagged? Each gets an all-clear today,** because the records could be right.
   - A stay that ends at 24:00 with no row from 00:00 the next day. Flagging it would also flag a child
     who did leave at midnight, and the last night of every audit.
-  - An afternoon time with no PM. An adult in from `1:00` to `16:00` counts all morning. Catching it
-    would take the center's opening hours.
   - A break between two of an adult's shifts, since some staff sign out for their breaks. So for a night
     worker, `11:00` written for `23:00` isn't noticed.
   - One adult under two spellings, such as Jose and José, who can then cover two rooms. Catching it

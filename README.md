@@ -35,8 +35,9 @@ needs a row of its own.
 | staff.csv | `date,adult,room,in,out` | stay of an adult in a room |
 | breaks.csv | `date,adult,start,end` | break |
 
-- Write dates as `2027-01-31`, and times as `16:30`, `16:30:15` or `4:30 PM`. With no PM, `4:30` is in
-  the morning.
+- Write dates as `2027-01-31`, and times as `16:30`, `16:30:15` or `4:30 PM`.
+- A time from `1:00` to `5:59:59` could be morning or afternoon, so it's unreadable unless it has AM or
+  PM, or a two-digit hour as in `01:00`. **With no PM, 6:00 to 11:59 are in the morning.**
 - Someone is there from the `in` time, and gone at the `out` time.
 - Each person needs a name of their own. Capitals and the style of an apostrophe or a hyphen don't
   matter, but any other difference makes another person, as with Jose and José.
@@ -105,9 +106,9 @@ flag, and 1 just if it has a shortage.
 **Checked on every call:** a time that's read isn't past the end of its day.
 
 **Only tested:**
-- Reading: the CSV, that none of its rows is left out, the ratio table, the text of dates and times, how
-  long each day is, which names are the same, and counting a repeated name's listings and keeping its
-  latest birth date.
+- Reading: the CSV, that none of its rows is left out, the ratio table, the text of dates and times,
+  which times need AM or PM, how long each day is, which names are the same, and counting a repeated
+  name's listings and keeping its latest birth date.
 - Flagging rows that contradict each other, and missing sheets.
 - That the mistakes in the table above don't hide a shortage. The tests make up to one for each person,
   in records that are right, and expect a flag and a report at least as bad as the true one.

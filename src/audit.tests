@@ -15,7 +15,7 @@ table Season | zone: Str          | date: Str    | hours_gained: Int {
 // Rows begin and end only at these times, which are the day's ends and some that are a second
 // apart. Nothing changes in the slot from one mark to the next.
 const mark_texts: List<Text> = [
-  "0:00", "0:00:01", "0:59:59", "3:00", "3:00:01", "3:00:02", "23:59:59", "24:00",
+  "0:00", "0:00:01", "0:59:59", "03:00", "03:00:01", "03:00:02", "23:59:59", "24:00",
 ]
 
 const mark_seconds = [0, 1, 3599, 10_800, 10_801, 10_802, 86_399, 86_400]

@@ -287,7 +287,7 @@ test "a night's times are all clear if they leave no doubt, and other columns ar
 test "a gap is found in the hour that's repeated when the clocks go back" with scenarios {
   files = files_with(
     "2026-10-31,Ava,Red,20:00,24:00\n2026-11-01,Ava,Red,00:00,06:00",
-    "2026-10-31,Jo,Red,20:00,24:00\n2026-11-01,Jo,Red,0:00,1:30 EDT\n2026-11-01,Al,Red,1:30 EST,6:00",
+    "2026-10-31,Jo,Red,20:00,24:00\n2026-11-01,Jo,Red,0:00,01:30 EDT\n2026-11-01,Al,Red,01:30 EST,6:00",
   )
 
   with_center(files, () => {

@@ -93,7 +93,7 @@ fn Teacher.write(self, name: Str, edit files: Files) {
   files.breaks.add(match @mistake {
     some(:in_break_times(slip)) => "2027-01-05,{name},{pause.cells(slip)}\n"
     some(:break_misspelt) => "2027-01-05,Nobody,{pause.cells()}\n"
-    some(:break_at_night) => "2027-01-05,{name},2:00,2:30\n"
+    some(:break_at_night) => "2027-01-05,{name},02:00,02:30\n"
     else => "2027-01-05,{name},{pause.cells()}\n"
   })
 }

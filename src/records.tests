@@ -97,7 +97,8 @@ test "a doubtful row covers all of the day that it could mean" {
     (",16:00", 0, 16),
     ("noon,16:00", 0, 16),
     (",", 0, 24),
-    ("08:00,4:00", 0, 24),
+    ("08:00,04:00", 0, 24),
+    ("08:00,4:00", 8, 24),
   )
 
   records = Records.read(files_with(attendance: "2027-01-05,Ava,Red,{times}"), utc())
@@ -111,7 +112,7 @@ test "each flag says what was assumed" {
   files = files_with(
     "2027-01-05,Ava,Red,08:00,\n2027-01-05,Ben,Red,08:00,08:00",
     "2027-01-05,Maria,Red,,16:00",
-    "2027-01-05,Jon,12:45,1:15",
+    "2027-01-05,Jon,12:45,01:15",
   )
 
   expect described(Records.read(files, utc()).problems) == [

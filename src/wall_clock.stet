@@ -10,6 +10,7 @@ pub data WallClock { zone: Zone }
 // Each message follows the text that couldn't be read.
 pub table TimeError | message: Str {
   malformed         | "isn't a time such as 07:45, 16:30:15 or 4:30 PM"
+  needs_am_or_pm    | "could be morning or afternoon, so it needs AM or PM"
   skipped           | "was skipped when the clocks went forward"
   repeated          | "came twice when the clocks went back, so it needs a zone, as in 01:30 EST"
   after_midnight    | "came after the next day had begun, as the clocks went back past midnight"
@@ -29,7 +30,7 @@ pub fn WallClock.read(self, date: time.Date, text: Str) -> Second {
 
   if text == "24:00" or text == "24:00:00" { return @day_end(date) }
 
-  (time_of_day, abbreviation) = parse(text.upper_ascii()) else fail TimeError.malformed
+  (time_of_day, abbreviation) = parse(text.upper_ascii())
   var moments: List<Moment> = match @zone.to_moment(LocalTime { date, time: time_of_day }) {
     :unique(moment) => [moment]
     :ambiguous(first, second) => [first, second]
@@ -51,21 +52,27 @@ pub fn WallClock.read(self, date: time.Date, text: Str) -> Second {
 
 const clock_characters = ascii_set("0123456789:")
 
-fn parse(text: Str) -> (time.TimeOfDay, Text?)? {
+fn parse(text: Str) -> (time.TimeOfDay, Text?) {
   digits_end = text.skip(0, clock_characters)
-  (hour_digits, some(rest)) = text[..digits_end].cut(':') else return none
-  var hour = try hour_digits.to_int(), words = text[digits_end..].words().list()
-  if words.first() is some("AM" | "PM") {
-    if not (1 <= hour <= 12) { return none }
+  (hour_digits, some(rest)) = text[..digits_end].cut(':') else fail TimeError.malformed
+  var hour = hour_digits.to_int() else fail TimeError.malformed
+  var words = text[digits_end..].words().list()
+  has_am_or_pm = words.first() is some("AM" | "PM")
+  if has_am_or_pm {
+    if not (1 <= hour <= 12) { fail TimeError.malformed }
     hour = hour % 12 + if words.remove(0) == "PM" { 12 } else { 0 }
   }
 
-  time_of_day = try time.TimeOfDay.parse("{hour.zero_pad(2)}:{rest}")
-  match words {
-    [] => (time_of_day, none)
-    [name] if not name.starts_with(".") => (time_of_day, name)
-    else => none
+  time_of_day = time.TimeOfDay.parse("{hour.zero_pad(2)}:{rest}") else fail TimeError.malformed
+  abbreviation: Text? = match words {
+    [] => none
+    [name] if not name.starts_with(".") => name
+    else => fail TimeError.malformed
   }
+
+  // 1:00 is often written for the afternoon, where 01:00 isn't.
+  if hour_digits.size == 1 and 1 <= hour <= 5 and not has_am_or_pm { fail TimeError.needs_am_or_pm }
+  (time_of_day, abbreviation)
 }
 
 // Writes a time as `read` takes it, with the seconds and the zone only where they're needed.

@@ -61,7 +61,7 @@ test "a time that's shown reads back the same" {
 
 test "whatever is read falls within its day" (day: time.Date, hour: time.Hour, rest: Text) {
   clock = clock_in(each("America/New_York", "Pacific/Apia"))
-  at = clock.read(day, "{hour}:{each("00", rest)}") catch _ { return }
+  at = clock.read(day, "{hour.zero_pad(each(1, 2))}:{each("00", rest)}") catch _ { return }
   expect at <= clock.day_end(day)
 }
 
@@ -114,4 +114,10 @@ test "any time is read as it was meant, if it has a two-digit hour, or AM or PM"
       expect clock.read(day, "{text}{zone_name}") == minutes * 60
     }
   }
+}
+
+test "a time that needs AM or PM is told so, even on a night when the clocks change" {
+  day = each("2027-03-14", "2026-11-01")
+  expect read_in_new_york(day, each("1:30", "1:30 EDT", "2:30", "1:30 P.M.")) fails :needs_am_or_pm
+  expect read_in_new_york(day, each("1:60", "1:5", "1:00:00.5")) fails :malformed
 }
