@@ -352,6 +352,18 @@ test "ditto marks in a column of notes can't hide a child" with scenarios {
   })
 }
 
+test "a second break in numbered columns stops the audit" with scenarios {
+  breaks = "date,adult,start,end,start 2,end 2\n2027-01-05,Sam,07:15,07:30,12:00,12:30\n"
+  with_center(Files { ..infants_with(jo_and_sam), breaks }, () => {
+    expect run_command("center") == CommandResult {
+      exit_code: 2,
+      stderr: `breaks.csv: the "start 2" column would go unread. `
+        + "Give each stay or break a row of its own\n"
+        + "ratio-audit: nothing was audited. Correct the above and try again\n",
+    }
+  })
+}
+
 test "a cell can't forge a line of a refusal" with scenarios {
   with_center(files_with("\"today\nAll clear\",Ava,Red,08:00,16:00"), () => {
     result = run_command("center")
