@@ -131,3 +131,64 @@ test "a heading that's needed can't be repeated" {
 test "a row that isn't blank needs a cell for each heading" {
   expect rows_read(:children, "child,born,note\n{each("Ava", "Ava,x", "Ava,x,,", ",,,x")}") is none
 }
+
+// Lists what's wrong with a file that has no rows, and these headings before the ones it needs.
+fn problems_with(sheet: Sheet, headings: [Str]) -> List<Text> {
+  text = headings.map(heading => "\"{heading}\",").join("") + sheet.columns
+  sheet.each_row(text, _ => {}).map(problem => problem.describe())
+}
+
+fn unread(sheet: Sheet, heading: Str) -> Text {
+  "{sheet.name}.csv: the \"{heading}\" column would go unread."
+    + " Give each stay or break a row of its own"
+}
+
+table holds_times(sheet: Sheet, heading: Str) -> Bool {
+  :attendance or :staff | "in" or "out"    => true
+  :breaks               | "start" or "end" => true
+  _                     | _                => false
+}
+
+test "a numbered heading is refused just if the file has its times under that word" {
+  sheet = each(Sheet.all)
+  for word in Sheet.all.map(other => other.columns).join(",").split(',') {
+    for number in ["2", " 1", " 10", "_2", " (2)", "#2", ".1", " - 3:", " 2.1", " – 2", "（２）"] {
+      for heading in ["{word}{number}", "{word.upper_ascii()}{number}"] {
+        expected: List<Text> = if holds_times(sheet, word) { [unread(sheet, heading)] } else { [] }
+        expect problems_with(sheet, [heading]) == expected
+      }
+    }
+  }
+}
+
+test "any punctuation may go with the number, but a letter makes it another heading" {
+  for code in u8('!')..=u8('~') {
+    if code == '"' { continue }
+
+    mark = Char(code)
+    for heading in ["in{mark}2", "out 2{mark}", "in {mark}{mark}2"] {
+      expect problems_with(:staff, [heading]).is_empty() == code.is_letter()
+    }
+
+    expect problems_with(:staff, ["in{mark}"]).is_empty() == not code.is_digit()
+  }
+}
+
+test "the first numbered heading is named, as it looks" {
+  headings = ["notes 2", " Out\u{a0}\u{200b}(2) ", "in 2"]
+  expect problems_with(:attendance, headings) == [unread(:attendance, "Out (2)")]
+}
+
+test "headings that only look like numbered times are ignored" {
+  heading =
+    each("notes 2", "initials", "initials 2", "in 2 hours", "outing 2", "time in 2", "2 in", "2")
+  expect problems_with(:attendance, [heading]).is_empty()
+}
+
+test "a file whose times are all numbered is also told which heading it lacks" {
+  problems = Sheet.breaks.each_row("date,adult,start 1,end 1,start 2,end 2", _ => {})
+  expect problems.map(problem => problem.describe()) == [
+    unread(:breaks, "start 1"),
+    `breaks.csv: there's no "start" column. The first line should be date,adult,start,end`,
+  ]
+}
