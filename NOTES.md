@@ -20,7 +20,6 @@
     worker, `11:00` written for `23:00` isn't noticed.
   - One adult under two spellings, such as Jose and José, who can then cover two rooms. Catching it
     would take a list of the staff.
-  - A second break in columns such as `start 2` and `end 2`, which are ignored like any others.
 - **Should a doubtful shift make its adult's breaks doubtful too?** It doesn't: a break is within the
   working day if any of that adult's rows could put it there. So a blank time can hide a misplaced
   break, and its shortage, until the blank is corrected.
@@ -48,3 +47,4 @@
 - Rows whose cells are all blank are skipped.
 - A quoted cell may have several lines. But in attendance.csv, staff.csv or breaks.csv, if two of a
   row's lines each have a date and a whole row's commas, stray quotes have joined them: that's broken CSV.
+- In a numbered time heading, a digit of any script is a digit, and a symbol such as `+` is punctuation.

@@ -24,8 +24,11 @@ shortage, 2 if the audit couldn't be done, and 3 if there was no shortage but th
 
 ## The files
 The folder holds five CSV files in UTF-8 (in a spreadsheet, save as "CSV UTF-8"). Start from a copy of
-example/. Rows and columns may be in any order, and other columns are ignored. So a second stay or break
-needs a row of its own.
+example/. Rows and columns may be in any order, and other columns are ignored.
+
+Each stay or break needs a row of its own. A time heading of the file's with a number after it, such as
+`start 2`, `In2` or `out (2)`, stops the audit, even if its cells are blank. **Times under any other
+heading go unread,** as with `lunch start` or `second in`.
 
 | File | Headings | A row for each |
 |-|-|-|
@@ -77,8 +80,8 @@ guess at:
 - a second child under a name that children.csv doesn't repeat
 - a ratio that's stricter for older children, where a newborn isn't the worst case
 
-A missing file, broken CSV, a needed heading that's missing or repeated, an unusable ratio table, or a
-row with no date, name or room stops the audit, and what to correct is listed.
+A missing file, broken CSV, a needed heading that's missing or repeated, a numbered time heading, an
+unusable ratio table, or a row with no date, name or room stops the audit, and what to correct is listed.
 
 ## What's proved, and what's tested
 **Proved, from the rows as they're read to the list of shortages.** src/rules.stet states the rules on
@@ -106,7 +109,7 @@ flag, and 1 just if it has a shortage.
 **Checked on every call:** a time that's read isn't past the end of its day.
 
 **Only tested:**
-- Reading: the CSV, that none of its rows is left out, the ratio table, the text of dates and times,
+- Reading: the CSV and its headings, that none of its rows is left out, the ratio table, the text of dates and times,
   which times need AM or PM, how long each day is, which names are the same, and counting a repeated
   name's listings and keeping its latest birth date.
 - Flagging rows that contradict each other, and missing sheets.

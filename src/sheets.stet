@@ -39,18 +39,23 @@ pub fn Row.problem(self, message: Str) -> Problem {
 }
 
 // Passes each row that isn't blank to `handle`. Returns the problems that `handle` failed with, and
-// any that made the rest of the file unreadable.
+// any that leave part of the file unread.
 pub fn Sheet.each_row(self, text: Str, handle: fn(Row) fails Problem) -> List<Problem> {
   var problems = List<Problem>()
   {
     var reader = csv.reader(text, ',')
     headings: List<Text> = if next_filled_row(edit reader) {
-      reader.row.map(cell => as_seen(cell).lower_ascii())
+      reader.row.map(cell => as_seen(cell))
     } else {
       []
     }
 
-    positions = @find_columns(headings)
+    if headings.first_where(heading => @is_numbered_time(heading)) is some(heading) {
+      message = "the \"{heading}\" column would go unread. Give each stay or break a row of its own"
+      problems.push(Problem { sheet: self, line: none, message })
+    }
+
+    positions = @find_columns(headings.map(heading => heading.lower_ascii()))
     while next_filled_row(edit reader) {
       if reader.row.size != headings.size {
         fail csv.ParseError { line: reader.line, kind: :wrong_cell_count }
@@ -99,6 +104,23 @@ fn Sheet.find_columns(self, headings: [Text]) -> List<Size> {
       line: none,
       message: "there's no \"{column}\" column. The first line should be {@columns}",
     }
+  })
+}
+
+const time_columns: List<Text> = ["in", "out", "start", "end"]
+
+// A heading such as "start 2" or "Out (2)" is for a second break or stay in the same row.
+fn Sheet.is_numbered_time(self, heading: Str) -> Bool {
+  time_columns.any(column => {
+    @columns.split(',').has(column)
+      and heading.lower_ascii().strip_prefix(column) is some(rest)
+      and is_numbering(rest.char_list())
+  })
+}
+
+fn is_numbering(characters: [Char]) -> Bool {
+  characters.any(character => unicode.is_digit(character)) and characters.all(character => {
+    unicode.is_digit(character) or character == ' ' or unicode.is_punctuation_or_symbol(character)
   })
 }
 
