@@ -34,6 +34,7 @@
    those that README.md says are used as written, such as a break outside its adult's working day.
 7. A flagged row never leads to an all-clear.
 8. A break never takes anyone off duty but the adult it names, and only while it could have lasted.
+9. Rooms or people whose names really differ are never counted as one.
 
 ## Other rules
 - Of children with the same birth date, the report names the first by name.

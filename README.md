@@ -112,7 +112,9 @@ flag, and 1 just if it has a shortage.
 - Reading: the CSV and its headings, that none of its rows is left out, the ratio table, the text of dates and times,
   which times need AM or PM, how long each day is, which names are the same, and counting a repeated
   name's listings and keeping its latest birth date.
-- Flagging rows that contradict each other, and missing sheets.
+- That names which really differ are never counted as one. The tests try every character, short runs
+  of words and marks, added text, and one changed letter in a name of up to 80,000.
+- Flagging other rows that contradict each other, and missing sheets.
 - That the mistakes in the table above don't hide a shortage. The tests make up to one for each person,
   in records that are right, and expect a flag and a report at least as bad as the true one.
 - Printing the report, its order, and which adults it names.

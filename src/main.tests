@@ -284,6 +284,27 @@ test "a night's times are all clear if they leave no doubt, and other columns ar
     """)
 }
 
+test "rooms whose names differ only at the end don't share their adults" with scenarios {
+  attendance = """
+    date,child,room,in,out
+    2027-01-05,Ava,Young Toddler Room (east),08:00,17:00
+    2027-01-05,Ben,Young Toddler Room (west),08:00,17:00
+    """
+
+  files = Files {
+    ..infants_with("2027-01-05,Jo,Young Toddler Room (east),07:00,18:00"),
+    attendance,
+  }
+
+  expect_report(files, 1, """
+    2027-01-05 Young Toddler Room (west): short from 08:00 to 17:00 (9 h)
+      08:00-17:00  required 1, on duty 0; 1 child at 1:4, set by Ben (8 months)
+
+    Audited 1 day (2027-01-05).
+    Found 1 shortage, 9 h in all.
+    """)
+}
+
 test "a gap is found in the hour that's repeated when the clocks go back" with scenarios {
   files = files_with(
     "2026-10-31,Ava,Red,20:00,24:00\n2026-11-01,Ava,Red,00:00,06:00",

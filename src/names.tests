@@ -1,0 +1,108 @@
+// Tests that rooms or people whose names really differ are never counted as one. The names go in as
+// the text of the files, so a difference that's lost anywhere in the reading is noticed.
+
+import unicode
+import ./fixtures { files_with, utc }
+import ./records { Files, Name, Records }
+
+fn rows_for(names: [Text], row: fn(Str) -> Text) -> Text {
+  names.map(name => row("\"{name.replace("\"", "\"\"")}\"")).join("\n")
+}
+
+fn expect_own_keys(names: [Name]) {
+  var owners = Map<Text, Text>()
+  for name in names {
+    expect owners.get(name.key) is none
+    owners[name.key] = name.shown
+  }
+}
+
+// Gives each name to a child, an adult and a room, in every file.
+fn expect_all_apart(names: [Text]) {
+  stays = rows_for(names, name => "2027-01-05,{name},{name},8:00,9:00")
+  files = Files {
+    ..files_with(stays, stays, rows_for(names, name => "2027-01-05,{name},8:00,9:00")),
+    children: "child,born\n" + rows_for(names, name => "{name},2026-06-01"),
+  }
+
+  records = Records.read(files, utc())
+  for visits in [records.attendance, records.shifts] {
+    expect_own_keys(visits.map(visit => visit.entry.person))
+    expect_own_keys(visits.map(visit => visit.room))
+  }
+
+  expect_own_keys(records.breaks.map(entry => entry.person))
+  expect records.births.size == names.size
+}
+
+test "one letter tells two names apart, wherever it is and however long they are" {
+  var names = List<Text>()
+  for size in 1..=300 {
+    names.push("a".repeat(size))
+    names.push("a".repeat(size - 1) + "b" + "a".repeat(300 - size))
+  }
+
+  long = "a".repeat(40_000)
+  expect_all_apart(
+    names + [
+      "x{long}{long}",
+      "y{long}{long}",
+      "{long}x{long}",
+      "{long}y{long}",
+      "{long}{long}x",
+      "{long}{long}y",
+    ]
+  )
+}
+
+// What names are made of, and what code that tidied them might leave out.
+const pieces: List<Text> = [
+  "jo", "ann", "a", "s", "é", "the", "room", "ms", "jr", "ii", "0", "1", "2",
+  "(", ")", "[", "]", ",", ".", "-", "'", "\"", "/", "&", "#", ":",
+]
+
+test "so does any word or mark, its place, how often it comes, and a space before it" {
+  var names = Set.of(pieces), longest = copy pieces
+  for _ in 0..2 {
+    longest =
+      longest.flat_map(name => pieces.flat_map(piece => ["{name}{piece}", "{name} {piece}"]))
+    names.extend(longest)
+  }
+
+  expect_all_apart(names.keys())
+}
+
+test "so does any text that's added to a name" (before: Text, added: Text, after: Text) {
+  // Spaces and invisible characters alone make no difference.
+  extra = if added.bytes.any(byte => '!' <= byte <= '~') { added } else { "{added}x" }
+  name = "{before}Jo{after}"
+  gap = each("", " ")
+  for longer in ["{extra}{gap}{name}", "{name}{gap}{extra}", "{before}J{gap}{extra}{gap}o{after}"] {
+    // A line break reads as a space, but with a date and commas it's refused as two joined rows.
+    expect_all_apart([name, longer].map(text => text.replace("\n", " ")))
+  }
+}
+
+// records.tests and typing.tests have the characters that are ignored, or stand for a plain one.
+fn is_its_own_character(character: Char) -> Bool {
+  unicode.category(character) is not :unassigned | :private_use | :control | :dash_punctuation
+    and not character.is_space()
+    and not unicode.is_default_ignorable(character)
+    and character is not '`' | '´' | 'ʻ' | 'ʼ' | '‘' | '’' | '′' | '＇' | 'İ'
+}
+
+test "so does any character, apart from its capital and how its accent is typed" {
+  (before, after) = each(("", "Jo"), ("J", "o"), ("Jo", ""))
+  var names = Map<Text, Text>()
+  for code in 0..0x11_0000 {
+    character = Char.of(u32(code)) else continue
+    if is_its_own_character(character) {
+      name = "{before}{character}{after}"
+      names[unicode.nfd(unicode.upper(unicode.lower(name)))] = name
+    }
+  }
+
+  rooms = names.values() + ["Jo", "{before}-{after}", "J o"]
+  stays = rows_for(rooms, room => "2027-01-05,Ava,{room},8:00,9:00")
+  expect_own_keys(Records.read(files_with(stays), utc()).attendance.map(visit => visit.room))
+}
