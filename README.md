@@ -71,14 +71,20 @@ from a wrong name or time. It takes nobody else off duty, and leaves that adult'
 alone. This is an exception to assuming the worst: correcting such a row can bring a shortage to light.
 If the name and the times are right, remove the row.
 
-**A correction can still bring a shortage to light,** so audit again after each. The audit doesn't
-guess at:
+**A correction can still bring a shortage to light,** so audit again after each. The worst case covers
+only the rows that are there, on their own dates. The audit doesn't guess at:
 - a row that's missing, such as the second half of a stay past midnight, or a room's whole sheet
 - a wrong date or room, a row under someone else's name, or any mistake that leaves the records
   looking right
-- a misplaced break that falls between two of its adult's rows, or that a flagged row of theirs could cover
+- a misplaced break that a flagged row of its adult's could cover, as when a shift's time is blank
 - a second child under a name that children.csv doesn't repeat
 - a ratio that's stricter for older children, where a newborn isn't the worst case
+
+**These aren't flagged, and can get an all-clear,** because the records could be right:
+- a stay that ends at `24:00`, with no row from `00:00` the next day
+- an evening time from 6:00 to 11:59 with no PM
+- a misplaced break that falls between two of its adult's shifts, since some staff sign out for breaks
+- one adult under two spellings, such as Jose and José, who can then cover two rooms
 
 A missing file, broken CSV, a needed heading that's missing or repeated, a numbered time heading, an
 unusable ratio table, or a row with no date, name or room stops the audit, and what to correct is listed.
