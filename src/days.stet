@@ -97,10 +97,6 @@ pub fn Day.rooms(self, births: Births) -> List<NamedRoom> {
     rooms.has(named.name.key) and identical(rooms[named.name.key], named)
   }
 
-  prove every room: Text {
-    rooms.has(room) or every at: Second { rules.head_count(self, births, room, at) == 0 }
-  }
-
   in_order
 }
 

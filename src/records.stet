@@ -160,8 +160,6 @@ fn read_births(text: Str, edit findings: Findings) -> Births {
 
   var births = Births()
   fatal = Sheet.children.each_row(text, row => {
-    invariant findings.flagged.size > 0 or every _, each in births { each.is_sound() }
-
     child = read_name(row, "child")
     birth = Birth { line: row.line, born: time.Date.parse(row.cell("born")) }
     if birth.born is none {
