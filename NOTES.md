@@ -9,8 +9,8 @@ None.
 3. Someone on a break never counts as on duty.
 4. A handoff recorded at a single instant never creates a shortage.
 5. Nobody counts twice in a room, and no adult counts in two rooms at once.
-6. A missing or contradictory record is flagged, and the audit assumes the worst about it, apart from
-   those that README.md says are used as written, such as a break outside its adult's working day.
+6. A missing or contradictory record is flagged. The audit assumes the worst about it, unless README.md
+   says that it's used as written, as a break outside its adult's working day is.
 7. A flagged row never leads to an all-clear.
 8. A break never takes anyone off duty but the adult it names, and only while it could have lasted.
 9. Rooms or people whose names really differ are never counted as one.

@@ -26,9 +26,9 @@ shortage, 2 if the audit couldn't be done, and 3 if there was no shortage but th
 The folder holds five CSV files in UTF-8 (in a spreadsheet, save as "CSV UTF-8"). Start from a copy of
 example/. Rows and columns may be in any order, and other columns are ignored.
 
-Each stay or break needs a row of its own. A time heading of the file's with a number after it, such as
-`start 2`, `In2` or `out (2)`, stops the audit, even if its cells are blank. **Times under any other
-heading go unread,** as with `lunch start` or `second in`.
+Each stay or break needs a row of its own. If one of a file's time headings comes with a number after
+it, such as `start 2`, `In2` or `out (2)`, the audit stops, even if those cells are blank. **Times under
+any other heading go unread,** as with `lunch start` or `second in`.
 
 | File | Headings | A row for each |
 |-|-|-|
@@ -115,11 +115,11 @@ flag, and 1 just if it has a shortage.
 **Checked on every call:** a time that's read isn't past the end of its day.
 
 **Only tested:**
-- Reading: the CSV and its headings, that none of its rows is left out, the ratio table, the text of dates and times,
-  which times need AM or PM, how long each day is, which names are the same, and counting a repeated
-  name's listings and keeping its latest birth date.
-- That names which really differ are never counted as one. The tests try every character, short runs
-  of words and marks, added text, and one changed letter in a name of up to 80,000.
+- Reading: the CSV and its headings, that none of its rows is left out, the ratio table, the text of
+  dates and times, which times need AM or PM, how long each day is, which names are the same, and
+  counting a repeated name's listings and keeping its latest birth date.
+- That names which really differ are never counted as one. The tests try Unicode's characters one by
+  one, short runs of words and marks, added text, and one changed letter in names of up to 80,000 letters.
 - Flagging other rows that contradict each other, and missing sheets.
 - That the mistakes in the table above don't hide a shortage. The tests make up to one for each person,
   in records that are right, and expect a flag and a report at least as bad as the true one.

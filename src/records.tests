@@ -157,6 +157,8 @@ test "no capital makes a different name, and nor does any kind of dash" {
   }
 }
 
+expect key_of("Strauß") == key_of("STRAUSS")
+
 // A mark may be typed apart from its letter.
 expect key_of("Jose\u{301}") == key_of("JOSÉ")
 expect key_of("ELI\u{307}F") == key_of("ELİF")
