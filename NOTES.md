@@ -14,6 +14,9 @@ None.
 7. A flagged row never leads to an all-clear.
 8. A break never takes anyone off duty but the adult it names, and only while it could have lasted.
 9. Rooms or people whose names really differ are never counted as one.
+10. With `--triage`, a confirmed moment is still short however the doubts that README.md lists are settled.
+11. Every moment of the plain report's shortages is in exactly one stretch, and no other moment is.
+12. Every stretch in doubt names a row to check, and records with no problems leave nothing in doubt.
 
 ## Other rules
 - The youngest child sets the ratio even if the table is stricter for an older child who is present.
@@ -38,3 +41,16 @@ None.
 - A quoted cell may have several lines. But in attendance.csv, staff.csv or breaks.csv, if two of a
   row's lines each have a date and a whole row's commas, stray quotes have joined them: that's broken CSV.
 - In a numbered time heading, a digit of any script is a digit, and a symbol such as `+` is punctuation.
+- With `--triage`, someone with a trusted stay in one room and a doubtful stay in another may be in
+  either, wherever both could cover the moment. So may a repeated name with stays in two rooms at once.
+- Each room is judged alone, so one adult in two rooms can leave both in doubt, though one must be short.
+- A child who may be absent may also be there. Where the table is stricter for older children, a baby who
+  may be there can put a shortage in doubt.
+- A shortage is cut only where it passes between confirmed and in doubt. Confirmed stretches come first,
+  and each group is in the order of the shortages.
+- `check` gives the rows for all of a stretch's moments, once each, by file and line, even those that
+  couldn't change the answer. With no rows it's left out, as is an empty section.
+- "By room" is in the order of rooms within a date, which ignores capitals. Each is spelled as in its
+  earliest shortage, confirmed or not. A total of zero is `none`.
+- "Check first" counts just the moments in doubt for which a row is to be checked, once for each room.
+  It's longest first, then by file and line, and leaves out a row with no such moment.
