@@ -21,7 +21,7 @@ pub fn find_all(records: Records, days: [Day], clock: WallClock) -> List<Problem
     invariant every each in days[..done] { rules.flags_stray_breaks(problems, each) }
 
     for key, visits in day.attendance {
-      listings = records.births.get(key)?.listings else 1
+      listings = records.births.get(key)?.listings() else 1
       problems.append(overlapping_visits(:attendance, visits, listings, "Counted in both", clock))
     }
 

@@ -141,7 +141,7 @@ fn Day.child_in(self, room: Name, visits: [Visit], birth: Birth?) -> Child {
 
   stays = visits.filter(visit => visit.room.key == room.key).map(visit => visit.entry.span)
   name = visits[0].entry.person.shown
-  Child { name, age: @age_of(birth), stays, listings: birth?.listings else 1 }
+  Child { name, age: @age_of(birth), stays, listings: birth?.listings() else 1 }
 }
 
 // `visits` and `breaks` are all of one adult's for the day.

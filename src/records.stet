@@ -14,8 +14,11 @@ import ./wall_clock { WallClock }
 // Two names with the same key mean the same person or room.
 pub data Name { key: Text, shown: Text }
 
-// The latest birth date that's given for a name. `born` is none if that row doesn't give a date.
-pub data Birth { line: Size, born: time.Date?, listings: Listings = 1 }
+// The latest birth date that's given for a name, which is on `line`. `born` is none if that row
+// doesn't give a date. `other_lines` are those that have the same name.
+pub data Birth { line: Size, born: time.Date?, other_lines: List<Size> = [] }
+
+pub fn Birth.listings(self) -> Listings { 1 + @other_lines.size }
 
 // By the key of each child's name.
 pub type Births = Map<Text, Birth>
@@ -51,7 +54,7 @@ pub spec fn Records.are_sound(self) -> Bool {
     and (every entry in @breaks { entry.is_sound() })
 }
 
-spec fn Birth.is_sound(self) -> Bool { @born is not none and @listings == 1 }
+spec fn Birth.is_sound(self) -> Bool { @born is not none and @listings() == 1 }
 
 spec fn Entry.is_sound(self) -> Bool { @is_certain and @span.from < @span.to }
 
@@ -175,8 +178,13 @@ fn read_births(text: Str, edit findings: Findings) -> Births {
             + " while their stays overlap"
         )
       )
-      kept.listings += 1
-      if birth.is_later_than(kept) { kept = Birth { ..birth, listings: kept.listings } }
+      if birth.is_later_than(kept) {
+        kept.other_lines.push(kept.line)
+        kept.line = birth.line
+        kept.born = birth.born
+      } else {
+        kept.other_lines.push(birth.line)
+      }
     }
   })
 

@@ -44,7 +44,7 @@ test "a child who is listed twice gets the younger age, in either order" {
   var findings = Findings {}
   births = read_births("child,born\nAva Lee,{first}\nAVA  LEE,{second}", edit findings)
   expect births.values().map(birth => birth.born) == [time.Date.parse(expected)]
-  expect births.values().map(birth => birth.listings) == [2]
+  expect births.values().map(birth => birth.listings()) == [2]
   expect described(findings.flagged).has(
     "children.csv line 3: AVA LEE is also on line 2. Both get the younger age, and both count"
       + " while their stays overlap"
@@ -57,7 +57,8 @@ test "a child who is listed three times gets the youngest age, wherever it comes
 
   var findings = Findings {}
   births = read_births("child,born\n{rows.join("\n")}", edit findings)
-  expect births["ava"].born == time.Date.parse("2026-01-01") and births["ava"].listings == 3
+  expect births["ava"].born == time.Date.parse("2026-01-01") and births["ava"].listings() == 3
+  expect (births["ava"].other_lines + [births["ava"].line]).sorted() == [2, 3, 4]
 }
 
 test "broken CSV in any file stops the audit" {

@@ -31,7 +31,7 @@ spec fn includes(entry: Entry, at: Second) -> Bool { entry.span.from <= at and a
 // `visits` are those of one name, which counts once for each child who may have it.
 pub spec fn heads(visits: [Visit], birth: Birth?, room: Str, at: Second) -> Int {
   rows = visits.count(visit => visit.room.key == room and includes(visit.entry, at))
-  min(rows, birth?.listings else 1)
+  min(rows, birth?.listings() else 1)
 }
 
 pub spec fn age(date: time.Date, birth: Birth?) -> Age? {
