@@ -120,7 +120,7 @@ fn is_stray(entry: Entry, shifts: [Visit]) -> Bool {
 }
 
 // Returns none if the child has no birth date, or has one that's after this day.
-fn Day.age_of(self, birth: Birth?) -> Age? { age_on(@date, try birth?.born) }
+pub fn Day.age_of(self, birth: Birth?) -> Age? { age_on(@date, try birth?.born) }
 
 fn rooms_visited(visits: [Visit]) -> List<Name> {
   claim result.all_distinct(name => name.key)

@@ -1,0 +1,91 @@
+// What the rows leave open about one room on one day. Where room.stet assumes the worst of each
+// doubt, this asks whether the room is short however they all turn out.
+
+import ./days { Day }
+import ./ratios { Months, Ratios, adults_required }
+import ./records { Birth, Births, Entry, Visit }
+import ./spans { Second }
+
+// All of a name's rows for the day, in any room. `months` is none if the age is doubtful.
+data ChildRows { stays: [Visit], months: Months? }
+data AdultRows { stays: [Visit], breaks: [Entry] }
+
+// Everyone who has a stay in a room on one day. `room` is the key of its name.
+pub type Roster { room: Str, children: List<ChildRows>, adults: List<AdultRows> }
+
+pub fn Roster.of(day: Day, births: Births, room: Str) -> Roster {
+  var children = List<ChildRows>(), adults = List<AdultRows>()
+  for key, stays in day.attendance {
+    if stays.any(stay => stay.room.key == room) {
+      children.push(ChildRows { stays, months: sure_age(day, births.get(key)) })
+    }
+  }
+
+  for key, stays in day.shifts {
+    if stays.any(stay => stay.room.key == room) {
+      adults.push(AdultRows { stays, breaks: day.breaks.get(key) else [] })
+    }
+  }
+
+  Roster { room, children, adults }
+}
+
+fn sure_age(day: Day, birth: Birth?) -> Months? {
+  if birth?.listings() == 1 { day.age_of(birth)?.months } else { none }
+}
+
+// `stays` are one person's.
+fn may_be_in(stays: [Visit], room: Str, at: Second) -> Bool {
+  stays.any(stay => stay.entry.span.has(at) and stay.room.key == room)
+}
+
+fn may_be_elsewhere(stays: [Visit], room: Str, at: Second) -> Bool {
+  stays.any(stay => stay.entry.span.has(at) and stay.room.key != room)
+}
+
+fn is_surely_in(stays: [Visit], room: Str, at: Second) -> Bool {
+  stays.any(stay => surely_has(stay.entry, at)) and not may_be_elsewhere(stays, room, at)
+}
+
+fn surely_has(entry: Entry, at: Second) -> Bool { entry.is_certain and entry.span.has(at) }
+
+fn AdultRows.may_be_on_duty(self, room: Str, at: Second) -> Bool {
+  may_be_in(@stays, room, at) and not @breaks.any(pause => surely_has(pause, at))
+}
+
+// Says whether the room is short however its doubts turn out, without trying each combination. At
+// best, every adult who may be on duty is, and the only children are those who must be there. But
+// a table may be looser for a younger child, so one more child could help by being the youngest.
+pub fn Roster.is_surely_short(self, ratios: Ratios, at: Second) -> Bool {
+  adults = @adults.count(adult => adult.may_be_on_duty(@room, at))
+  sure = @children.filter(child => is_surely_in(child.stays, @room, at))
+  unsure = @children.filter(child => {
+    may_be_in(child.stays, @room, at) and not is_surely_in(child.stays, @room, at)
+  })
+
+  age_limit = sure.filter_map(child => child.months).min()
+  not sure.is_empty()
+    and is_short_at_each(possible_ages(sure, ratios), age_limit, sure.size, adults, ratios)
+    and is_short_at_each(possible_ages(unsure, ratios), age_limit, sure.size + 1, adults, ratios)
+}
+
+// A doubtful age may be any, and the first age of each band stands for the rest of it.
+fn possible_ages(children: [ChildRows], ratios: Ratios) -> List<Months> {
+  known = children.filter_map(child => child.months)
+  if children.all(child => child.months is not none) { return known }
+  known + ratios.bands.map(band => band.from_months)
+}
+
+// Tries each of `ages` as the youngest child's, which can't be over `age_limit`.
+fn is_short_at_each(
+  ages: [Months],
+  age_limit: Months?,
+  children: Size,
+  adults: Size,
+  ratios: Ratios,
+) -> Bool {
+  ages.all(months => {
+    (age_limit is some(limit) and months > limit)
+      or adults < adults_required(children, ratios.band_for(months).children_per_adult)
+  })
+}
