@@ -1,13 +1,14 @@
 // What the rows leave open about one room on one day. Where room.stet assumes the worst of each
-// doubt, this asks whether the room is short however they all turn out.
+// doubt, this asks whether the room is short however they all turn out, and which rows settle it.
 
 import ./days { Day }
 import ./ratios { Months, Ratios, adults_required }
 import ./records { Birth, Births, Entry, Visit }
+import ./sheets { RowId, Sheet }
 import ./spans { Second }
 
 // All of a name's rows for the day, in any room. `months` is none if the age is doubtful.
-data ChildRows { stays: [Visit], months: Months? }
+data ChildRows { stays: [Visit], birth: Birth?, months: Months? }
 data AdultRows { stays: [Visit], breaks: [Entry] }
 
 // Everyone who has a stay in a room on one day. `room` is the key of its name.
@@ -17,7 +18,8 @@ pub fn Roster.of(day: Day, births: Births, room: Str) -> Roster {
   var children = List<ChildRows>(), adults = List<AdultRows>()
   for key, stays in day.attendance {
     if stays.any(stay => stay.room.key == room) {
-      children.push(ChildRows { stays, months: sure_age(day, births.get(key)) })
+      birth = births.get(key)
+      children.push(ChildRows { stays, birth, months: sure_age(day, birth) })
     }
   }
 
@@ -88,4 +90,40 @@ fn is_short_at_each(
     (age_limit is some(limit) and months > limit)
       or adults < adults_required(children, ratios.band_for(months).children_per_adult)
   })
+}
+
+// Returns the rows that leave something open about the room at that moment, once each.
+pub fn Roster.rows_to_check(self, at: Second) -> List<RowId> {
+  @children.flat_map(child => child.rows_to_check(@room, at))
+    + @adults.flat_map(adult => adult.rows_to_check(@room, at))
+}
+
+fn ChildRows.rows_to_check(self, room: Str, at: Second) -> List<RowId> {
+  if not may_be_in(@stays, room, at) { return [] }
+
+  var rows =
+    stays_to_check(:attendance, @stays, at, @birth is none or may_be_elsewhere(@stays, room, at))
+  if @months is none and @birth is some(birth) {
+    rows.push(RowId { sheet: :children, line: birth.line })
+    rows.append(birth.other_lines.map(line => RowId { sheet: :children, line }))
+  }
+
+  rows
+}
+
+fn AdultRows.rows_to_check(self, room: Str, at: Second) -> List<RowId> {
+  if not @may_be_on_duty(room, at) { return [] }
+
+  // A break that could cover the moment is doubtful, or they couldn't be on duty.
+  stays_to_check(:staff, @stays, at, may_be_elsewhere(@stays, room, at))
+    + @breaks
+      .filter(pause => pause.span.has(at))
+      .map(pause => RowId { sheet: :breaks, line: pause.line })
+}
+
+// Returns the doubtful stays that could cover the moment, and the trusted ones too if asked.
+fn stays_to_check(sheet: Sheet, stays: [Visit], at: Second, even_if_trusted: Bool) -> List<RowId> {
+  stays
+    .filter(stay => stay.entry.span.has(at) and (even_if_trusted or not stay.entry.is_certain))
+    .map(stay => RowId { sheet, line: stay.entry.line })
 }

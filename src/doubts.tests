@@ -79,3 +79,35 @@ test "a younger child who may be there may loosen the ratio, but then counts too
 test "the largest ratio doesn't overflow" {
   expect not is_confirmed(records_with(in_red("Ben"), in_red("Jo Al"), "", "0,{Int.max_value()}"))
 }
+
+fn to_check(records: Records) -> Text {
+  days = split_into_days(records)
+  rows = Roster.of(days[0], records.births, "red").rows_to_check(noon)
+  rows.sorted_by(row => row.order()).map(row => "{row.sheet.name} {row.line}").join(", ")
+}
+
+test "doubtful stays and breaks are checked if they could cover the moment" {
+  stays = "Ben,Red,8:00,16:00; Ben,Red,9:00,; Ben,Red,,12:00; Cy,Blue,8:00,"
+  breaks = "Ben,13:00,; Ben,11:00,; Cy,11:00,"
+  expect to_check(records_with(stays, stays, breaks)) == "attendance 3, staff 3, breaks 3"
+  expect to_check(records_with(stays, "", breaks)) == "attendance 3"
+}
+
+test "stays in several rooms are all checked, except an adult's who is surely on a break" {
+  stays = "Ben,Red,8:00,16:00; Ben,Red,9:00,15:00; Ben,Blue,8:00,; Ben,Blue,7:00,8:00"
+  expect to_check(records_with("", stays)) == "staff 2, staff 3, staff 4"
+  expect to_check(records_with(stays, stays, "Ben,12:00,12:30; Ben,11:00,"))
+    == "attendance 2, attendance 3, attendance 4"
+}
+
+test "a doubtful age is checked in children.csv, or else in the child's stays" {
+  (attendance, expected) = each(
+    ("Blank,Red,8:00,16:00", "children 3"),
+    ("Unborn,Red,8:00,", "children 4, attendance 2"),
+    ("Twice,Red,8:00,16:00; Twice,Red,8:00,16:00", "children 5, children 6"),
+    ("Max,Red,8:00,; Max,Red,8:00,16:00; Max,Red,7:00,8:00", "attendance 2, attendance 3"),
+    ("Blank,Red,8:00,12:00; Max,Blue,8:00,16:00", ""),
+  )
+
+  expect to_check(records_with(attendance, "")) == expected
+}

@@ -14,6 +14,13 @@ pub table Sheet | columns: Str {
 
 pub fn Sheet.file_name(self) -> Text { "{@name}.csv" }
 
+pub data RowId { sheet: Sheet, line: Size }
+
+// By file and then by line, as problems are.
+pub fn RowId.order(self) -> (Int, Size) { (Int(@sheet), @line) }
+
+pub fn RowId.describe(self) -> Text { "{@sheet.file_name()} line {@line}" }
+
 // `line` is none if the problem is with the whole file.
 pub data Problem { sheet: Sheet, line: Size?, message: Text }
 
