@@ -5,14 +5,19 @@ import ./days { Day }
 import ./ratios { Months, Ratios, adults_required }
 import ./records { Birth, Births, Entry, Visit }
 import ./sheets { RowId, Sheet }
-import ./spans { Second }
+import ./spans { Second, Span, next_edge }
 
 // All of a name's rows for the day, in any room. `months` is none if the age is doubtful.
 data ChildRows { stays: [Visit], birth: Birth?, months: Months? }
 data AdultRows { stays: [Visit], breaks: [Entry] }
 
 // Everyone who has a stay in a room on one day. `room` is the key of its name.
-pub type Roster { room: Str, children: List<ChildRows>, adults: List<AdultRows> }
+pub type Roster {
+  room: Str,
+  children: List<ChildRows>,
+  adults: List<AdultRows>,
+  spans: List<Span>,  // Those of all their rows.
+}
 
 pub fn Roster.of(day: Day, births: Births, room: Str) -> Roster {
   var children = List<ChildRows>(), adults = List<AdultRows>()
@@ -29,7 +34,10 @@ pub fn Roster.of(day: Day, births: Births, room: Str) -> Roster {
     }
   }
 
-  Roster { room, children, adults }
+  spans = children.flat_map(child => child.stays.map(stay => stay.entry.span))
+    + adults.flat_map(adult => adult.stays.map(stay => stay.entry.span))
+    + adults.flat_map(adult => adult.breaks.map(pause => pause.span))
+  Roster { room, children, adults, spans }
 }
 
 fn sure_age(day: Day, birth: Birth?) -> Months? {
@@ -126,4 +134,12 @@ fn stays_to_check(sheet: Sheet, stays: [Visit], at: Second, even_if_trusted: Boo
   stays
     .filter(stay => stay.entry.span.has(at) and (even_if_trusted or not stay.entry.is_certain))
     .map(stay => RowId { sheet, line: stay.entry.line })
+}
+
+// Returns the first time after `from` at which a row begins or ends, or `limit` if that's sooner.
+// A doubt can change where the worst case doesn't, so a shortage's own intervals aren't enough.
+pub fn Roster.next_change(self, from: Second, limit: Second) -> Second {
+  require from < limit
+
+  next_edge(@spans, from, limit)
 }
