@@ -8,7 +8,7 @@ import ./sheets { RowId, Sheet }
 import ./spans { Second, Span, next_edge }
 
 // All of a name's rows for the day, in any room. `months` is none if the age is doubtful.
-data ChildRows { stays: [Visit], birth: Birth?, months: Months? }
+data ChildRows { stays: [Visit], birth: read Birth?, months: Months? }
 data AdultRows { stays: [Visit], breaks: [Entry] }
 
 // Everyone who has a stay in a room on one day. `room` is the key of its name.
@@ -23,7 +23,7 @@ pub fn Roster.of(day: Day, births: Births, room: Str) -> Roster {
   var children = List<ChildRows>(), adults = List<AdultRows>()
   for key, stays in day.attendance {
     if stays.any(stay => stay.room.key == room) {
-      birth = births.get(key)
+      birth: read Birth? = births.get(key)
       children.push(ChildRows { stays, birth, months: sure_age(day, birth) })
     }
   }

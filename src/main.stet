@@ -7,6 +7,7 @@ import ./audit { Audit }
 import ./records { Files, Records, Unusable }
 import ./report
 import ./sheets { Sheet }
+import ./triage { triage }
 import ./wall_clock { WallClock }
 
 // Reports every stretch of time when a room of a child care center had too few adults.
@@ -21,7 +22,10 @@ import ./wall_clock { WallClock }
 // Write dates as 2027-01-31, and times as 16:30, 16:30:15 or 4:30 PM.
 // Exits with 0 if all is well, 1 for a shortage, 2 if the audit couldn't be done,
 // and 3 if it found no shortage but the records have problems.
-data Options { folder: cli.File }
+data Options {
+  folder: cli.File,
+  triage: Bool,  // tell confirmed shortages from those in doubt, and list the rows to check
+}
 
 Options is cli.Cli { folder as "FOLDER" }
 
@@ -45,7 +49,7 @@ fn read_files(folder: Path) -> Files {
 
 fn read_sheet(folder: Path, sheet: Sheet) -> Text { io.read_text("{folder}/{sheet.file_name()}") }
 
-fn run(folder: Path) -> u8 {
+fn run(folder: Path, wants_triage: Bool) -> u8 {
   // Neither a shortage nor a problem in the records ever passes for an all-clear.
   claim if succeeds {
     last Audit.of returned audit
@@ -54,8 +58,15 @@ fn run(folder: Path) -> u8 {
   }
 
   clock = WallClock { zone: zone.local(system.time_zone()) }
-  audit = Audit.of(Records.read(read_files(folder), clock), clock)
-  io.write_stdout(report.render(audit, clock))
+  records = Records.read(read_files(folder), clock)
+  audit = Audit.of(records, clock)
+  text = if wants_triage {
+    report.render_triage(audit, triage(audit.shortages, records), clock)
+  } else {
+    report.render(audit, clock)
+  }
+
+  io.write_stdout(text)
   exit_code(not audit.shortages.is_empty(), not audit.problems.is_empty())
 }
 
@@ -69,7 +80,7 @@ fn refuse(unusable: Unusable) -> u8 {
 
 fn main() -> u8 {
   options = cli.read<Options>("ratio-audit") catch e { return cli.report(e) }
-  run(options.folder.path()) catch e {
+  run(options.folder.path(), options.triage) catch e {
     match e {
       Unusable(unusable) => refuse(unusable)
       io.Error(cause) => io.report(could_not_audit, "ratio-audit: {cause}")
