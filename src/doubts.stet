@@ -1,11 +1,14 @@
 // What the rows leave open about one room on one day. Where room.stet assumes the worst of each
 // doubt, this asks whether the room is short however they all turn out, and which rows settle it.
 
+part settling
+
 import ./days { Day }
-import ./ratios { Months, Ratios, adults_required }
+import ./outcomes { Head, Outcome }
+import ./ratios { Months, Ratios, adults_required, band_begins_at_its_age }
 import ./records { Birth, Births, Entry, Visit }
 import ./sheets { RowId, Sheet }
-import ./spans { Second, Span, next_edge }
+import ./spans { Second, Span, holds_steady, next_edge }
 
 // All of a name's rows for the day, in any room. `months` is none if the age is doubtful.
 data ChildRows { stays: [Visit], birth: read Birth?, months: Months? }
@@ -20,25 +23,57 @@ pub type Roster {
 }
 
 pub fn Roster.of(day: Day, births: Births, room: Str) -> Roster {
-  var children = List<ChildRows>(), adults = List<AdultRows>()
-  for key, stays in day.attendance {
-    if stays.any(stay => stay.room.key == room) {
-      birth: read Birth? = births.get(key)
+  claim result.is_of(day, births, room)
+
+  children = children_in(day, births, room)
+  adults = adults_in(day, room)
+  spans = spans_of(children, adults)
+  Roster { room, children, adults, spans }
+}
+
+fn children_in(day: Day, births: Births, room: Str) -> List<ChildRows> {
+  claim are_children(result, day.attendance.keys(), day, births, room)
+
+  var children = List<ChildRows>()
+  for done in 0..day.attendance.size {
+    invariant are_children(children, day.attendance.keys()[..done], day, births, room)
+
+    stays = day.attendance.value_at(done)
+    if visits(stays, room) {
+      birth: read Birth? = births.get(day.attendance.key_at(done))
       children.push(ChildRows { stays, birth, months: sure_age(day, birth) })
     }
   }
 
-  for key, stays in day.shifts {
-    if stays.any(stay => stay.room.key == room) {
+  children
+}
+
+fn adults_in(day: Day, room: Str) -> List<AdultRows> {
+  claim are_adults(result, day.shifts.keys(), day, room)
+
+  var adults = List<AdultRows>()
+  for done in 0..day.shifts.size {
+    invariant are_adults(adults, day.shifts.keys()[..done], day, room)
+
+    key = day.shifts.key_at(done)
+    stays = day.shifts.value_at(done)
+    if visits(stays, room) {
       adults.push(AdultRows { stays, breaks: day.breaks.get(key) else [] })
     }
   }
 
-  spans = children.flat_map(child => child.stays.map(stay => stay.entry.span))
+  adults
+}
+
+fn spans_of(children: [ChildRows], adults: [AdultRows]) -> List<Span> {
+  claim has_spans(result, children, adults)
+
+  children.flat_map(child => child.stays.map(stay => stay.entry.span))
     + adults.flat_map(adult => adult.stays.map(stay => stay.entry.span))
     + adults.flat_map(adult => adult.breaks.map(pause => pause.span))
-  Roster { room, children, adults, spans }
 }
+
+fn visits(stays: [Visit], room: Str) -> Bool { stays.any(stay => stay.room.key == room) }
 
 fn sure_age(day: Day, birth: Birth?) -> Months? {
   if birth?.listings() == 1 { day.age_of(birth)?.months } else { none }
@@ -67,6 +102,8 @@ fn AdultRows.may_be_on_duty(self, room: Str, at: Second) -> Bool {
 // best, every adult who may be on duty is, and the only children are those who must be there. But
 // a table may be looser for a younger child, so one more child could help by being the youngest.
 pub fn Roster.is_surely_short(self, ratios: Ratios, at: Second) -> Bool {
+  claim result == @is_short_at_best(ratios, at)
+
   adults = @adults.count(adult => adult.may_be_on_duty(@room, at))
   sure = @children.filter(child => is_surely_in(child.stays, @room, at))
   unsure = @children.filter(child => {
@@ -74,26 +111,50 @@ pub fn Roster.is_surely_short(self, ratios: Ratios, at: Second) -> Bool {
   })
 
   age_limit = sure.filter_map(child => child.months).min()
+  prove sure.size == @fewest_children(at) and adults == @most_adults(at)
+  prove every child in @children {
+    every months: Months {
+      @may_be_youngest(child, months, at)
+        == (may_be_in(child.stays, @room, at)
+          and (child.months else months) == months
+          and months <= (age_limit else months))
+    }
+  }
+
+  prove every child in sure { @children.has(child) and may_be_in(child.stays, @room, at) }
   not sure.is_empty()
-    and is_short_at_each(possible_ages(sure, ratios), age_limit, sure.size, adults, ratios)
-    and is_short_at_each(possible_ages(unsure, ratios), age_limit, sure.size + 1, adults, ratios)
+    and is_short_with_each(sure, age_limit, sure.size, adults, ratios)
+    and is_short_with_each(unsure, age_limit, sure.size + 1, adults, ratios)
 }
 
-// A doubtful age may be any, and the first age of each band stands for the rest of it.
-fn possible_ages(children: [ChildRows], ratios: Ratios) -> List<Months> {
-  known = children.filter_map(child => child.months)
-  if children.all(child => child.months is not none) { return known }
-  known + ratios.bands.map(band => band.from_months)
-}
-
-// Tries each of `ages` as the youngest child's, which can't be over `age_limit`.
-fn is_short_at_each(
-  ages: [Months],
+// Tries each candidate as the youngest child, at each age that they may be up to `age_limit`.
+fn is_short_with_each(
+  candidates: [ChildRows],
   age_limit: Months?,
   children: Size,
   adults: Size,
   ratios: Ratios,
 ) -> Bool {
+  claim result == every child in candidates {
+    every months: Months {
+      if (child.months else months) == months and months <= (age_limit else months) {
+        children > adults * ratios.band_for(months).children_per_adult
+      }
+    }
+  }
+
+  var ages = candidates.filter_map(child => child.months)
+  if candidates.any(child => child.months is none) {
+    // A doubtful age may be any, and the first age of each band stands for the rest of it.
+    ages.append(ratios.bands.map(band => band.from_months))
+    prove every months: Months {
+      ages.has(ratios.band_for(months).from_months)
+        and ratios.band_for(ratios.band_for(months).from_months) == ratios.band_for(months)
+    } by {
+      band_begins_at_its_age(ratios, months)
+    }
+  }
+
   ages.all(months => {
     (age_limit is some(limit) and months > limit)
       or adults < adults_required(children, ratios.band_for(months).children_per_adult)
@@ -140,6 +201,7 @@ fn stays_to_check(sheet: Sheet, stays: [Visit], at: Second, even_if_trusted: Boo
 // A doubt can change where the worst case doesn't, so a shortage's own intervals aren't enough.
 pub fn Roster.next_change(self, from: Second, limit: Second) -> Second {
   require from < limit
+  claim from < result <= limit and @is_steady(from, result)
 
   next_edge(@spans, from, limit)
 }

@@ -49,6 +49,13 @@ pub fn Ratios.band_for(self, months: Months) -> Band {
     else panic("there's a band for newborns")
 }
 
+pub proof fn band_begins_at_its_age(ratios: Ratios, months: Months) {
+  claim ratios.band_for(ratios.band_for(months).from_months) == ratios.band_for(months)
+
+  first = ratios.band_for(months).from_months
+  filter_same(ratios.bands, band => band.from_months <= months, band => band.from_months <= first)
+}
+
 pub fn adults_required(children: Size, children_per_adult: ChildrenPerAdult) -> Int {
   // That many adults can supervise every child, and one fewer can't.
   claim result * children_per_adult >= children
