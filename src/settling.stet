@@ -199,26 +199,35 @@ proof fn steady_rows_allow_the_same(
   }
 }
 
-// What's confirmed at one recorded time is short in every outcome until the next.
+// The room was judged short at best, at a time since which no row has begun or ended.
+pub spec fn Roster.confirms(self, ratios: Ratios, at: Second) -> Bool {
+  any span: Span {
+    span.has(at) and @is_steady(span.from, span.to) and @is_short_at_best(ratios, span.from)
+  }
+}
+
 pub proof fn confirmed_is_always_short(
   roster: Roster,
   day: Day,
   births: Births,
   ratios: Ratios,
   room: Str,
-  span: Span,
   at: Second,
 ) {
-  require roster.is_of(day, births, room), roster.is_steady(span.from, span.to), span.has(at)
-  require roster.is_short_at_best(ratios, span.from)
+  require roster.is_of(day, births, room), roster.confirms(ratios, at)
   claim outcomes.is_always_short(day, births, ratios, room, at)
 
-  prove every outcome: Outcome {
-    if outcome.is_possible(day, births, room, at) { outcome.is_short(ratios) }
-  } by {
-    if outcome.is_possible(day, births, room, at) {
-      steady_rows_allow_the_same(roster, outcome, day, births, room, span, at)
-      no_outcome_beats_the_best(roster, outcome, day, births, ratios, room, span.from)
+  prove every span: Span {
+    every outcome: Outcome {
+      if span.has(at)
+          and roster.is_steady(span.from, span.to)
+          and roster.is_short_at_best(ratios, span.from)
+          and outcome.is_possible(day, births, room, at) {
+        outcome.is_short(ratios)
+      }
     }
+  } by {
+    steady_rows_allow_the_same(roster, outcome, day, births, room, span, at)
+    no_outcome_beats_the_best(roster, outcome, day, births, ratios, room, span.from)
   }
 }

@@ -1,51 +1,115 @@
 // Cuts each shortage into stretches that are confirmed, and stretches that are in doubt.
 
 import ./audit { Shortage }
-import ./days { split_into_days }
-import ./doubts { Roster }
+import ./days { Day, split_into_days }
+import ./doubts { Roster, confirmed_is_always_short }
+import ./outcomes
 import ./ratios { Ratios }
 import ./records { Records }
 import ./sheets { RowId }
-import ./spans { Span }
+import ./spans { Second, Span }
 
 // `to_check` has the number of the stretch's seconds for which each row is to be checked.
 pub data Stretch { span: Span, is_confirmed: Bool, to_check: Map<RowId, Int> = Map() }
 
 pub data Triaged { shortage: Shortage, stretches: List<Stretch> }
 
+// Each second of the span is in exactly one stretch, and no other second is in any.
+spec fn fill(stretches: [Stretch], span: Span) -> Bool {
+  every at: Second {
+    stretches.count(stretch => stretch.span.has(at)) == Int(span.has(at))
+  }
+}
+
+// If it's confirmed, the room is short throughout it, however the doubts turn out.
+spec fn Stretch.is_sound(self, day: Day, records: Records, room: Str) -> Bool {
+  every at in @span.from..@span.to {
+    if @is_confirmed {
+      outcomes.is_always_short(day, records.births, records.ratios, room, at)
+    }
+  }
+}
+
+spec fn Triaged.is_true_of(self, day: Day, records: Records) -> Bool {
+  @shortage.date == day.date
+    and fill(@stretches, @shortage.span)
+    and every stretch in @stretches { stretch.is_sound(day, records, @shortage.room.key) }
+}
+
 // `shortages` are from the audit of these records.
 pub fn triage(shortages: [Shortage], records: Records) -> List<Triaged> {
+  claim result.map(each => each.shortage) == shortages
+  claim every each in result {
+    any day in split_into_days(records) { each.is_true_of(day, records) }
+  }
+
   days = split_into_days(records)
   var triaged = List<Triaged>()
-  for shortage in shortages {
+  for done, shortage in shortages {
+    invariant triaged.map(each => each.shortage) == shortages[..done]
+    invariant every each in triaged {
+      any day in days { each.is_true_of(day, records) }
+    }
+
     day = days.first_where(each => each.date == shortage.date)
       else panic("a shortage's date has rows")
-    roster = Roster.of(day, records.births, shortage.room.key)
-    triaged.push(Triaged { shortage, stretches: cut(shortage.span, roster, records.ratios) })
+    triaged.push(Triaged.of(shortage, day, records))
   }
 
   triaged
 }
 
-fn cut(span: Span, roster: Roster, ratios: Ratios) -> List<Stretch> {
-  var stretches = List<Stretch>(), from = span.from
-  while from < span.to {
-    stretch = first_stretch(Span { from, to: span.to }, roster, ratios)
+fn Triaged.of(shortage: Shortage, day: Day, records: Records) -> Triaged {
+  require shortage.date == day.date
+  claim result.shortage == shortage and result.is_true_of(day, records)
+
+  room = shortage.room.key
+  roster = Roster.of(day, records.births, room)
+  var stretches = List<Stretch>(), from = shortage.span.from
+  while from < shortage.span.to {
+    invariant shortage.span.from <= from <= max(shortage.span.from, shortage.span.to)
+    invariant fill(stretches, Span { from: shortage.span.from, to: from })
+    invariant every stretch in stretches { stretch.is_sound(day, records, room) }
+
+    stretch = first_stretch(Span { from, to: shortage.span.to }, roster, records.ratios)
+    prove every at in stretch.span.from..stretch.span.to {
+      if stretch.is_confirmed {
+        outcomes.is_always_short(day, records.births, records.ratios, room, at)
+      }
+    } by {
+      confirmed_is_always_short(roster, day, records.births, records.ratios, room, at)
+    }
+
     from = stretch.span.to
     stretches.push(stretch)
   }
 
-  stretches
+  Triaged { shortage, stretches }
 }
 
 // Steps from each recorded time to the next, for as long as the verdict stays the same.
 fn first_stretch(span: Span, roster: Roster, ratios: Ratios) -> Stretch {
+  require span.from < span.to
+  claim span.from == result.span.from and span.from < result.span.to <= span.to
+  claim every at in span.from..result.span.to {
+    if result.is_confirmed { roster.confirms(ratios, at) }
+  }
+
   is_confirmed = roster.is_surely_short(ratios, span.from)
   var to_check = Map<RowId, Int>(), to = span.from
   while to < span.to and roster.is_surely_short(ratios, to) == is_confirmed {
-    next = roster.next_change(to, span.to)
-    for row in roster.rows_to_check(to) { to_check.get_or_insert(row, 0) += next - to }
-    to = next
+    invariant span.from <= to <= span.to
+    invariant every at in span.from..to {
+      if is_confirmed { roster.confirms(ratios, at) }
+    }
+
+    step = Span { from: to, to: roster.next_change(to, span.to) }
+    prove every at: Second {
+      if is_confirmed and step.has(at) { roster.confirms(ratios, at) }
+    }
+
+    for row in roster.rows_to_check(to) { to_check.get_or_insert(row, 0) += step.to - step.from }
+    to = step.to
   }
 
   Stretch { span: Span { from: span.from, to }, is_confirmed, to_check }
