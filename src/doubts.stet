@@ -7,6 +7,7 @@ import ./days { Day }
 import ./outcomes { Head, Outcome }
 import ./ratios { Months, Ratios, adults_required, band_begins_at_its_age }
 import ./records { Birth, Births, Entry, Visit }
+import ./rules
 import ./sheets { RowId, Sheet }
 import ./spans { Second, Span, holds_steady, next_edge }
 
@@ -163,11 +164,15 @@ fn is_short_with_each(
 
 // Returns the rows that leave something open about the room at that moment, once each.
 pub fn Roster.rows_to_check(self, at: Second) -> List<RowId> {
+  claim if @has_doubt(at) { result.size > 0 }
+
   @children.flat_map(child => child.rows_to_check(@room, at))
     + @adults.flat_map(adult => adult.rows_to_check(@room, at))
 }
 
 fn ChildRows.rows_to_check(self, room: Str, at: Second) -> List<RowId> {
+  claim if @is_in_doubt(room, at) { result.size > 0 }
+
   if not may_be_in(@stays, room, at) { return [] }
 
   var rows =
@@ -181,6 +186,8 @@ fn ChildRows.rows_to_check(self, room: Str, at: Second) -> List<RowId> {
 }
 
 fn AdultRows.rows_to_check(self, room: Str, at: Second) -> List<RowId> {
+  claim if @is_in_doubt(room, at) { result.size > 0 }
+
   if not @may_be_on_duty(room, at) { return [] }
 
   // A break that could cover the moment is doubtful, or they couldn't be on duty.

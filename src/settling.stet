@@ -231,3 +231,59 @@ pub proof fn confirmed_is_always_short(
     no_outcome_beats_the_best(roster, outcome, day, births, ratios, room, span.from)
   }
 }
+
+// Someone may count differently than the worst case has them.
+pub spec fn Roster.has_doubt(self, at: Second) -> Bool {
+  (any child in @children { child.is_in_doubt(@room, at) })
+    or (any adult in @adults { adult.is_in_doubt(@room, at) })
+}
+
+spec fn ChildRows.is_in_doubt(self, room: Str, at: Second) -> Bool {
+  may_be_in(@stays, room, at) and (@months is none or not is_surely_in(@stays, room, at))
+}
+
+spec fn AdultRows.is_in_doubt(self, room: Str, at: Second) -> Bool {
+  @may_be_on_duty(room, at) and not rules.is_on_duty(@stays, @breaks, room, at)
+}
+
+// With no doubt, the best case is the worst case.
+pub proof fn shortage_without_doubt_is_confirmed(
+  roster: Roster,
+  day: Day,
+  births: Births,
+  ratios: Ratios,
+  room: Str,
+  at: Second,
+) {
+  require roster.is_of(day, births, room), not roster.has_doubt(at)
+  require rules.is_short(day, births, ratios, room, at)
+  claim roster.is_short_at_best(ratios, at)
+
+  prove every key in day.attendance.keys() {
+    if outcomes.could_attend(day, key, room, at) {
+      outcomes.must_attend(day, key, room, at)
+        and outcomes.known_age(day, births, key) == rules.age_of(day, births, key).0
+    }
+  }
+
+  prove every key in day.attendance.keys() {
+    rules.heads_of(day, births, key, room, at) == Int(outcomes.must_attend(day, key, room, at))
+  }
+
+  prove every key in day.shifts.keys() {
+    rules.is_working(day, key, room, at) == outcomes.could_work(day, key, room, at)
+  }
+
+  prove rules.head_count(day, births, room, at) == roster.fewest_children(at)
+  prove rules.duty_count(day, room, at) == roster.most_adults(at)
+  prove every key in day.attendance.keys() {
+    every child in roster.children {
+      every months: Months {
+        if rules.is_youngest(day, births, key, room, at)
+            and roster.may_be_youngest(child, months, at) {
+          months == rules.age_of(day, births, key).0
+        }
+      }
+    }
+  }
+}

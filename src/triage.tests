@@ -1,6 +1,5 @@
 // Compares the triage with a model that settles the doubts in every way, for each part of a day.
 
-import ./audit { Audit }
 import ./fixtures { files_with, utc }
 import ./records { Files }
 import ./sheets { Sheet }
