@@ -54,8 +54,6 @@ fn adults_in(day: Day, room: Str) -> List<AdultRows> {
 
   var adults = List<AdultRows>()
   for done in 0..day.shifts.size {
-    invariant are_adults(adults, day.shifts.keys()[..done], day, room)
-
     key = day.shifts.key_at(done)
     stays = day.shifts.value_at(done)
     if visits(stays, room) {

@@ -51,9 +51,6 @@ pub fn Ratios.band_for(self, months: Months) -> Band {
 
 pub proof fn band_begins_at_its_age(ratios: Ratios, months: Months) {
   claim ratios.band_for(ratios.band_for(months).from_months) == ratios.band_for(months)
-
-  first = ratios.band_for(months).from_months
-  filter_same(ratios.bands, band => band.from_months <= months, band => band.from_months <= first)
 }
 
 pub fn adults_required(children: Size, children_per_adult: ChildrenPerAdult) -> Int {

@@ -108,9 +108,6 @@ proof fn outcome_has_enough_heads(
   sure = day.attendance.keys().filter(key => outcomes.must_attend(day, key, room, at))
   names = outcome.heads.map(each => each.child)
   pigeonhole(sure, key => key, names)
-  if not outcomes.must_attend(day, head.child, room, at) {
-    pigeonhole(sure + [head.child], key => key, names)
-  }
 }
 
 proof fn outcome_has_few_adults(outcome: Outcome, day: Day, births: Births, room: Str, at: Second) {
@@ -119,7 +116,6 @@ proof fn outcome_has_few_adults(outcome: Outcome, day: Day, births: Births, room
     <= day.shifts.keys().count(key => outcomes.could_work(day, key, room, at))
 
   able = day.shifts.keys().filter(key => outcomes.could_work(day, key, room, at))
-  prove every adult in outcome.adults { able.has(adult) }
   pigeonhole(outcome.adults, adult => adult, able)
 }
 

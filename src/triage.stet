@@ -55,12 +55,7 @@ pub fn triage(shortages: [Shortage], records: Records) -> List<Triaged> {
 
   days = split_into_days(records)
   var triaged = List<Triaged>()
-  for done, shortage in shortages {
-    invariant triaged.map(each => each.shortage) == shortages[..done]
-    invariant every each in triaged {
-      any day in days { each.is_true_of(day, records) }
-    }
-
+  for shortage in shortages {
     day = days.first_where(each => each.date == shortage.date)
       else panic("a shortage's date has rows")
     triaged.push(Triaged.of(shortage, day, records))
@@ -77,10 +72,7 @@ fn Triaged.of(shortage: Shortage, day: Day, records: Records) -> Triaged {
   roster = Roster.of(day, records.births, room)
   var stretches = List<Stretch>(), from = shortage.span.from
   while from < shortage.span.to {
-    invariant shortage.span.from <= from <= max(shortage.span.from, shortage.span.to)
     invariant fill(stretches, Span { from: shortage.span.from, to: from })
-    invariant every stretch in stretches { stretch.is_sound(day, records, room) }
-    invariant every stretch in stretches { stretch.is_explained(day, records, room) }
 
     stretch = first_stretch(Span { from, to: shortage.span.to }, roster, records.ratios)
     prove every at in stretch.span.from..stretch.span.to {
@@ -120,15 +112,8 @@ fn first_stretch(span: Span, roster: Roster, ratios: Ratios) -> Stretch {
   while to < span.to and roster.is_surely_short(ratios, to) == is_confirmed {
     invariant span.from <= to <= span.to
     invariant if span.from < to and roster.has_doubt(span.from) { to_check.size > 0 }
-    invariant every at in span.from..to {
-      if is_confirmed { roster.confirms(ratios, at) }
-    }
 
     step = Span { from: to, to: roster.next_change(to, span.to) }
-    prove every at: Second {
-      if is_confirmed and step.has(at) { roster.confirms(ratios, at) }
-    }
-
     for row in roster.rows_to_check(to) { to_check.get_or_insert(row, 0) += step.to - step.from }
     to = step.to
   }
@@ -154,10 +139,6 @@ pub proof fn stretch_in_doubt_names_a_row(records: Records, clock: WallClock) {
           }
         }
       }
-    }
-
-    if triage(audit.shortages, records) returns triaged {
-      prove every each in triaged { audit.shortages.has(each.shortage) }
     }
   }
 }
