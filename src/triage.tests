@@ -2,6 +2,7 @@
 
 import ./fixtures { files_with, utc }
 import ./records { Files }
+import ./report
 import ./sheets { Sheet }
 
 // Rows begin and end only at these times, so nothing changes in the slot from one to the next.
@@ -273,4 +274,26 @@ test "records with no problems leave nothing in doubt" (
   sound.ratios.sort()
   expect Audit.of(sound.records(), utc()).problems.is_empty()
   check_against_model(sound)
+}
+
+test "the report has each stretch once, with the confirmed ones first" (noise: World) {
+  records = World { ..noise, children: all_day(2) + noise.children }.records()
+  audit = Audit.of(records, utc())
+  triaged = triage(audit.shortages, records)
+  var confirmed = List<Text>(), in_doubt = List<Text>()
+  for each in triaged {
+    place = "{each.shortage.date} {each.shortage.room.shown}"
+    for stretch in each.stretches {
+      when = utc().show_span(each.shortage.date, stretch.span)
+      if stretch.is_confirmed {
+        confirmed.push("{place}: short {when} ")
+      } else {
+        in_doubt.push("{place}: may be short {when} ")
+      }
+    }
+  }
+
+  text = report.render_triage(audit, triaged, utc())
+  headlines = text.lines().filter(line => line.starts_with("2027"))
+  expect headlines.map(line => copy line.cut('(').0) == confirmed + in_doubt
 }

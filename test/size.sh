@@ -11,13 +11,16 @@ start_files() {
   echo date,adult,start,end > breaks.csv
 }
 
+# Takes the report's last line, and then any options.
 expect_total() {
+  total=$1
+  shift
   start=$(date +%s)
   code=0
-  "$PROGRAM" . > report || code=$?
+  "$PROGRAM" "$@" . > report || code=$?
   echo "$(wc -l < attendance.csv) lines of attendance took $(($(date +%s) - start)) s"
   [ "$code" = 1 ]
-  [ "$(tail -n 1 report)" = "$1" ] || { tail -n 3 report; exit 1; }
+  [ "$(tail -n 1 report)" = "$total" ] || { tail -n 3 report; exit 1; }
 }
 
 # Five years of 20 rooms, each with 16 children and 4 adults, one of whom takes a break.
@@ -33,6 +36,7 @@ awk 'BEGIN {
   }
 }'
 expect_total "Found 24,000 shortages, 12000 h in all."
+expect_total "Of that: 12000 h confirmed, none in doubt." --triage
 
 # One room, where 3,000 children arrive and leave a second apart.
 start_files
@@ -44,3 +48,10 @@ awk 'BEGIN {
   }
 }'
 expect_total "Found 1 shortage, 8 h 49 min 59 s in all."
+expect_total "Of that: 8 h 49 min 59 s confirmed, none in doubt." --triage
+
+# The same room with 3,000 doubts at once, as nobody signs out.
+sed 's/,16:.*/,/' attendance.csv > blanked
+mv blanked attendance.csv
+expect_total "Correct the 3,000 problems in the records and audit again, as the result may change." --triage
+grep -qx "Of that: none confirmed, 16 h in doubt." report
