@@ -89,6 +89,54 @@ only the rows that are there, on their own dates. The audit doesn't guess at:
 A missing file, broken CSV, a needed heading that's missing or repeated, a numbered time heading, an
 unusable ratio table, or a row with no date, name or room stops the audit, and what to correct is listed.
 
+## Which shortages are real
+Assuming the worst can turn a few blank cells into hours of shortages. To tell those from the real ones,
+add `--triage`, before or after the folder. The exit code is the same.
+
+    tmp/main --triage example
+
+```text
+2027-01-05 Toddlers: short from 15:15 to 15:20 (5 min)
+  15:15-15:20  required 2, on duty 0; 5 children at 1:4, set by Ava Lee (7 months)
+  check staff.csv line 5
+
+2027-01-05 Toddlers: may be short from 15:00 to 15:15 (15 min)
+  check staff.csv line 5
+
+2027-01-05 Toddlers: may be short from 15:20 to 15:30 (10 min)
+  check staff.csv line 5
+
+By room
+  Toddlers: 5 min confirmed, 25 min in doubt
+
+Check first
+  staff.csv line 5: 25 min in doubt
+
+Problems in the records
+  staff.csv line 5: "out" is blank. Jon isn't counted by this row, or in any other room, on 2027-01-05 from 15:00 to 24:00
+
+Audited 1 day (2027-01-05).
+Found 1 shortage, 30 min in all.
+Of that: 5 min confirmed, 25 min in doubt.
+Correct the 1 problem in the records and audit again, as the result may change.
+```
+
+A moment of a shortage is **confirmed** ("short") if the room is short however these doubts turn out, in
+any combination. Otherwise it's **in doubt** ("may be short"). Each room and moment is judged alone.
+
+| Doubt | How it may turn out | Rows to check |
+|-|-|-|
+| A stay's or a break's times are blank, unreadable or reversed | It may or may not include any moment that it's assumed to cover | That row |
+| Someone is in several rooms at once | They may be in any one of them | All their stays that could cover the moment |
+| A child has no usable birth date for the day, or children.csv repeats the name | They may be any age. Overlapping stays under a repeated name may be one child | Their lines in children.csv, or else their stays that could cover the moment |
+
+The rows are those of everyone who could be in the room then, except adults who are surely on a break.
+"Check first" totals the time in doubt for which each row is to be checked, over all rooms. A confirmed
+stretch's figures are still the worst case.
+
+Everything else is taken as written, including a table that's stricter for older children. **A missing
+row, or a mistake in anything taken as written, can still undo a confirmed shortage.**
+
 ## What's proved, and what's tested
 **Proved, from the rows as they're read to the list of shortages.** src/rules.stet states the rules on
 the rows, with the assumptions in the table above.
@@ -112,6 +160,12 @@ before the first. Any other is flagged, and covers all of its day that it could 
 its adult's working day is always flagged. An audit's exit code is 0 just if it has no shortage and no
 flag, and 1 just if it has a shortage.
 
+**Proved of `--triage`, from the rows as they're read to the list of stretches.** src/outcomes.stet
+states the ways that the doubts may turn out.
+- However they turn out, the room is short at every second of a confirmed stretch.
+- Every shortage is kept. Each of its seconds is in exactly one of its stretches, and no other second is.
+- Every stretch in doubt has at least one row to check.
+
 **Checked on every call:** a time that's read isn't past the end of its day.
 
 **Only tested:**
@@ -124,7 +178,10 @@ flag, and 1 just if it has a shortage.
 - That the mistakes in the table above don't hide a shortage. The tests make up to one for each person,
   in records that are right, and expect a flag and a report at least as bad as the true one.
 - Printing the report, its order, and which adults it names.
+- With `--triage`: that no moment in doubt could have been confirmed, that records with no problems leave
+  nothing in doubt, that a shortage is cut only where its verdict changes, which rows are to be checked,
+  and the totals. The tests compare the stretches with a model that settles the doubts in every way.
 
 The tests also compare the audit of generated files with a plain model, to the second, including on the
 days when the clocks change. Five years of 320 children take about two seconds. The time grows with the
-square of one room's rows for one day, so 20,000 of those take half a minute.
+square of one room's rows for one day, so 20,000 of those take half a minute, or a minute with `--triage`.

@@ -1,12 +1,15 @@
 #!/bin/sh
-# Runs the built program on the example folder, and checks that README.md shows its report.
+# Runs the built program on the example folder, and checks that README.md shows both its reports.
 set -eu
 project=$(dirname "$0")/..
 
 code=0
 "$PROGRAM" "$project/example" > report || code=$?
 [ "$code" = 1 ]
-sed -n '/^```text$/,/^```$/p' "$project/README.md" | sed '1d;$d' | diff - report
+code=0
+"$PROGRAM" --triage "$project/example" >> report || code=$?
+[ "$code" = 1 ]
+sed -n '/^```text$/,/^```$/p' "$project/README.md" | sed '/^```/d' | diff - report
 
 # A report that couldn't be written mustn't pass for an audit.
 if [ -c /dev/full ]; then
