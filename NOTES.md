@@ -1,17 +1,22 @@
 # Notes
 
 ## Open questions about the spec
-None.
+Should `--room` list a problem that's on another room's row, but bears on this room? Someone in two rooms
+at once is flagged only on the later stay, and a child with no birth date only on their first row. As
+the ticket words it, such a problem is left out, though the worst is still assumed. So a room's report
+can have a shortage without the problem behind it, or be an all-clear.
 
 ## Rules that must always hold
 1. Every moment when a room had too few adults is in the report, however brief, and no other is.
+   With `--room`, that's so of the one room, and no other room's shortage is shown or counted.
 2. The youngest child present sets the ratio for the whole room, and the adults needed round up.
 3. Someone on a break never counts as on duty.
 4. A handoff recorded at a single instant never creates a shortage.
 5. Nobody counts twice in a room, and no adult counts in two rooms at once.
 6. A missing or contradictory record is flagged. The audit assumes the worst about it, unless README.md
    says that it's used as written, as a break outside its adult's working day is.
-7. A flagged row never leads to an all-clear.
+7. A flagged row never leads to an all-clear. With `--room`, a row of attendance.csv or staff.csv that
+   names another room doesn't count against this one, and the report says how many problems it left out.
 8. A break never takes anyone off duty but the adult it names, and only while it could have lasted.
 9. Rooms or people whose names really differ are never counted as one.
 10. With `--triage`, a confirmed moment is still short however the doubts that README.md lists are settled.
@@ -54,3 +59,8 @@ None.
   earliest shortage, confirmed or not. A total of zero is `none`.
 - "Check first" counts just the moments in doubt for which a row is to be checked, once for each room.
   It's longest first, then by file and line, and leaves out a row with no such moment.
+- With `--room`, the whole center is still audited, so an adult who is also in another room isn't counted.
+  `check` and "Check first" name another room's row if it bears on this room's shortage.
+- `--room` spells the room by its first row only in the "Audited" and "never short" lines.
+- `--room` twice is refused even with the same name. If the records stop the audit, that's what is
+  reported, whether or not they name the room.
