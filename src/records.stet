@@ -7,7 +7,7 @@ import time
 import unicode
 import ./ratios { Band, Ratios }
 import ./room { Listings }
-import ./sheets { Problem, Row, Sheet, in_file_order }
+import ./sheets { Problem, Row, Sheet, as_seen, in_file_order }
 import ./spans { Second, Span }
 import ./wall_clock { WallClock }
 
@@ -76,6 +76,15 @@ pub fn Records.read(files: Files, clock: WallClock) -> Records {
 
   ratios = usable_ratios else panic("a table that can't be used is a fatal problem")
   Records { ratios, births, attendance, shifts, breaks, problems: findings.flagged }
+}
+
+// Matches `typed` as if it were a cell. Returns the room as its first row spells it, looking in
+// attendance.csv before staff.csv.
+pub fn Records.find_room(self, typed: Str) -> Name? {
+  key = name_key(as_seen(typed))
+  visit = try (@attendance.first_where(each => each.room.key == key)
+    else @shifts.first_where(each => each.room.key == key))
+  visit.room
 }
 
 fn read_name(row: Row, column: Str) -> Name {

@@ -174,3 +174,22 @@ test "names that are spelled differently stay apart" {
   names = ["Jose", "José", "Josie", "Jo se", "Jo-se", "Jo'se", "Jose 2", "Işık", "Isik", "李", "王"]
   expect Set.of(names.map(name => key_of(name))).size == names.size
 }
+
+test "a room is found as a cell would be, and is spelled as on its first row" {
+  attendance = "2027-01-06,Ava,Jo's Room,8:00,9:00\n2027-01-05,Ava,JO'S ROOM,8:00,9:00"
+  staff = """
+    2027-01-04,Jo,jo's room,8:00,9:00
+    2027-01-06,Al,Gym,8:00,9:00
+    2027-01-05,Al,GYM,8:00,9:00
+    """
+
+  records = Records.read(files_with(attendance, staff), utc())
+  for typed in ["jo's room", " JO\u{2019}S \t room ", "Jo's\u{a0}Ro\u{200b}om"] {
+    expect records.find_room(typed)?.shown == "Jo's Room"
+  }
+
+  expect records.find_room("gym")?.shown == "Gym"
+  for typed in ["", " ", "Jo", "Jo's", "Jo'sRoom", "Gym 2", "Gým"] {
+    expect records.find_room(typed) is none
+  }
+}

@@ -146,7 +146,7 @@ fn Sheet.has_joined_rows(self, cells: [Text]) -> Bool {
 
 // Returns what a person sees in a cell: its words, with one plain space between them. Pasted text
 // brings other spaces and invisible marks, which mustn't make one name into two.
-fn as_seen(cell: Str) -> Text {
+pub fn as_seen(cell: Str) -> Text {
   var seen = "", is_after_space = false
   for character in cell.chars {
     if character.is_space() {
