@@ -8,7 +8,7 @@ import ./days { Day, NamedRoom, room_is_judged_by_its_rows, split_into_days }
 import ./records { Entry, Name, Records, Visit }
 import ./room { Interval, is_reported }
 import ./rules
-import ./sheets { Problem, in_file_order }
+import ./sheets { Problem, RowId, in_file_order }
 import ./spans { Second, Span }
 import ./wall_clock { WallClock }
 
@@ -25,7 +25,16 @@ spec fn Shortage.is_filled(self) -> Bool {
     }
 }
 
-pub data Audit { dates: List<time.Date>, shortages: List<Shortage>, problems: List<Problem> }
+// `left_out` is the number of problems that are on other rooms' rows.
+pub data OneRoom { room: Name, left_out: Size }
+
+// `only` is none if the audit is for the whole center.
+pub data Audit {
+  dates: List<time.Date>,
+  shortages: List<Shortage>,
+  problems: List<Problem>,
+  only: OneRoom? = none,
+}
 
 spec fn is_listed(shortages: [Shortage], date: time.Date, room: Str, at: Second) -> Bool {
   any shortage in shortages {
@@ -101,6 +110,34 @@ pub fn Audit.of(records: Records, clock: WallClock) -> Audit {
 
   problems = in_file_order(records.problems + contradictions.find_all(records, days, clock))
   Audit { dates: days.map(day => day.date), shortages, problems }
+}
+
+// Cuts one room's part out of the whole center's audit of these records. The other rooms' rows
+// can't be dropped before the audit, since they say where else this room's adults were.
+pub fn Audit.for_room(self, room: Name, records: Records) -> Audit {
+  elsewhere = rows_in_other_rooms(records, room.key)
+  shortages = @shortages.filter(shortage => shortage.room.key == room.key)
+  problems = @problems.filter(problem => {
+    not (problem.line is some(line) and elsewhere.has(RowId { sheet: problem.sheet, line }))
+  })
+
+  only = OneRoom { room, left_out: @problems.size - problems.size }
+  Audit { dates: @dates, shortages, problems, only }
+}
+
+fn rows_in_other_rooms(records: Records, room: Str) -> Set<RowId> {
+  var rows = Set<RowId>()
+  for visit in records.attendance {
+    if visit.room.key != room {
+      rows.add(RowId { sheet: :attendance, line: visit.entry.line })
+    }
+  }
+
+  for visit in records.shifts {
+    if visit.room.key != room { rows.add(RowId { sheet: :staff, line: visit.entry.line }) }
+  }
+
+  rows
 }
 
 fn shortages_on(day: Day, records: Records, day_end: Second) -> List<Shortage> {

@@ -80,7 +80,7 @@ fn Season.sheet_text(self, headings: Str, rows: [ModelRow]) -> Text {
   "{headings}\n{lines.join("\n")}"
 }
 
-fn World.audit(self) -> Audit {
+fn World.records(self) -> Records {
   files = Files {
     ratios: ratio_table,
     children: @season.births(),
@@ -89,9 +89,10 @@ fn World.audit(self) -> Audit {
     breaks: @season.sheet_text("date,adult,unused,start,end", @breaks),
   }
 
-  clock = @season.clock()
-  Audit.of(Records.read(files, clock), clock)
+  Records.read(files, @season.clock())
 }
+
+fn World.audit(self) -> Audit { Audit.of(@records(), @season.clock()) }
 
 fn ModelRow.surely_has(self, slot: Int) -> Bool {
   @start is some(start) and @end is some(end) and start <= slot < end
@@ -324,4 +325,32 @@ test "of any three stays of one person, an overlap is flagged and nothing else" 
       }
     }
   }
+}
+
+fn World.is_in_other_room(self, problem: Problem, room: Place) -> Bool {
+  line = problem.line else return false
+  match problem.sheet {
+    :attendance => @children[line - 2].room != room
+    :staff => @staff[line - 2].room != room
+    :ratios | :children | :breaks => false
+  }
+}
+
+test "one room's audit has the model's shortages there, and no problem on another room's row" (
+  world: World,
+  room: Place,
+) {
+  records = world.records()
+  name = records.find_room(room.name) else {
+    expect (world.children + world.staff).all(row => row.room != room)
+    return
+  }
+
+  whole = world.audit()
+  audit = whole.for_room(name, records)
+  expect audit.dates == whole.dates
+  expect audit.shortages.map(shortage => shortage.stretch())
+    == world.stretches(false, room) + world.stretches(true, room)
+  expect audit.problems == whole.problems.filter(each => not world.is_in_other_room(each, room))
+  expect audit.only?.left_out == whole.problems.count(each => world.is_in_other_room(each, room))
 }
