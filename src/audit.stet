@@ -114,7 +114,7 @@ pub fn Audit.of(records: Records, clock: WallClock) -> Audit {
 
 // Cuts one room's part out of the whole center's audit of these records. The other rooms' rows
 // can't be dropped before the audit, since they say where else this room's adults were.
-pub fn Audit.for_room(self, room: Name, records: Records) -> Audit {
+pub fn Audit.for_room(take self, room: Name, records: Records) -> Audit {
   elsewhere = rows_in_other_rooms(records, room.key)
   shortages = @shortages.filter(shortage => shortage.room.key == room.key)
   problems = @problems.filter(problem => {

@@ -24,10 +24,13 @@ import ./wall_clock { WallClock }
 // and 3 if it found no shortage but the records have problems.
 data Options {
   folder: cli.File,
-  triage: Bool,  // tell confirmed shortages from those in doubt, and list the rows to check
+  triage: Bool,        // tell confirmed shortages from those in doubt, and list the rows to check
+  room: cli.AnyText?,  // report on this room only
 }
 
-Options is cli.Cli { folder as "FOLDER" }
+Options is cli.Cli { folder as "FOLDER", room as "--room NAME" }
+
+type UnknownRoom { typed: Text }
 
 const could_not_audit: u8 = 2
 
@@ -49,17 +52,29 @@ fn read_files(folder: Path) -> Files {
 
 fn read_sheet(folder: Path, sheet: Sheet) -> Text { io.read_text("{folder}/{sheet.file_name()}") }
 
-fn run(folder: Path, wants_triage: Bool) -> u8 {
+fn run(folder: Path, wants_triage: Bool, typed_room: Text?) -> u8 {
   // Neither a shortage nor a problem in the records ever passes for an all-clear.
-  claim if succeeds {
+  claim if succeeds and typed_room is none {
     last Audit.of returned audit
+      and (result == 0) == (audit.shortages.is_empty() and audit.problems.is_empty())
+      and (result == 1) == not audit.shortages.is_empty()
+  }
+
+  // The same goes for one room's part of the audit.
+  claim if succeeds and typed_room is not none {
+    last Audit.for_room returned audit
       and (result == 0) == (audit.shortages.is_empty() and audit.problems.is_empty())
       and (result == 1) == not audit.shortages.is_empty()
   }
 
   clock = WallClock { zone: zone.local(system.time_zone()) }
   records = Records.read(read_files(folder), clock)
-  audit = Audit.of(records, clock)
+  var audit = Audit.of(records, clock)
+  if typed_room is some(typed) {
+    room = records.find_room(typed) else fail UnknownRoom { typed }
+    audit = audit.for_room(room, records)
+  }
+
   text = if wants_triage {
     report.render_triage(audit, triage(audit.shortages, records), clock)
   } else {
@@ -78,11 +93,17 @@ fn refuse(unusable: Unusable) -> u8 {
   io.report(could_not_audit, "ratio-audit: nothing was audited. Correct the above and try again")
 }
 
+fn refuse_room(typed: Str) -> u8 {
+  message = "ratio-audit: no row of attendance.csv or staff.csv names the room \"{typed}\""
+  io.report(could_not_audit, system.unquoted_line(message))
+}
+
 fn main() -> u8 {
-  options = cli.read<Options>("ratio-audit") catch e { return cli.report(e) }
-  run(options.folder.path(), options.triage) catch e {
+  options = cli.read<Options>("ratio-audit", reject_repeats: true) catch e { return cli.report(e) }
+  run(options.folder.path(), options.triage, options.room?.text()) catch e {
     match e {
       Unusable(unusable) => refuse(unusable)
+      UnknownRoom(unknown) => refuse_room(unknown.typed)
       io.Error(cause) => io.report(could_not_audit, "ratio-audit: {cause}")
       zone.UnknownZone(cause) => io.report(could_not_audit, "ratio-audit: {cause}")
     }

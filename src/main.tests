@@ -806,3 +806,166 @@ test "--triage changes neither an all-clear nor a refusal" with scenarios {
 test "the help gives --triage" with scenarios {
   with_center(files_with(), () => { expect run_command("--help").stdout.contains("--triage") })
 }
+
+fn two_rooms(attendance: Str, staff: Str, breaks: Str = "") -> Files {
+  Files {
+    ..files_with(attendance, staff, breaks),
+    ratios: "from_months,children_per_adult\n0,4\n18,6\n36,10",
+    children: "child,born\nAva,2026-06-01\nBen,2025-03-14",
+  }
+}
+
+const ava_and_ben = "2027-01-05,Ava,Infants,08:00,17:00\n2027-01-05,Ben,Toddlers,08:00,17:00"
+const an_adult_each = "2027-01-05,Jo,Infants,08:00,17:00\n2027-01-05,Sam,Toddlers,08:00,17:00"
+const a_break_each = "2027-01-05,Jo,12:00,12:30\n2027-01-05,Sam,13:00,13:45"
+
+fn expect_room(files: Files, option: Str, exit_code: u8, report: Str) {
+  with_center(files, () => {
+    for command in ["{option} center", "center {option}"] {
+      expect run_command(command) == CommandResult { exit_code, stdout: "{report}\n" }
+    }
+  })
+}
+
+test "--room shows one room's shortages, and keeps the center's days" with scenarios {
+  files = two_rooms(
+    "{ava_and_ben}\n2027-01-06,Ben,Toddlers,08:00,17:00",
+    "{an_adult_each}\n2027-01-06,Sam,Toddlers,08:10,17:00",
+    a_break_each,
+  )
+
+  expect_room(files, "--room Infants", 1, """
+    2027-01-05 Infants: short from 12:00 to 12:30 (30 min)
+      12:00-12:30  required 1, on duty 0; 1 child at 1:4, set by Ava (7 months)
+
+    Audited 2 days (2027-01-05 to 2027-01-06), Infants only.
+    Found 1 shortage, 30 min in all.
+    """)
+}
+
+test "--room ignores capitals and spaces, and is all clear beside a short room" with scenarios {
+  files = two_rooms(
+    "2027-01-05,Ava,Blue Room,08:00,17:00\n2027-01-05,Ben,Toddlers,08:00,17:00",
+    "2027-01-05,Jo,blue room,08:00,12:00\n2027-01-05,Kim,blue room,12:00,17:00\n"
+      + "2027-01-05,Sam,Toddlers,08:00,17:00",
+    "2027-01-05,Sam,13:00,13:45",
+  )
+
+  expect_room(files, "--room ' blue  ROOM'", 0, """
+    Audited 1 day (2027-01-05), Blue Room only.
+    Blue Room was never short of adults.
+    """)
+}
+
+test "--room counts the problems that it leaves out" with scenarios {
+  files = two_rooms(
+    "2027-01-05,Ava,Infants,08:00,\n2027-01-05,Ben,Toddlers,08:00,",
+    "2027-01-05,Jo,Infants,08:00,17:00\n2027-01-05,Sam,Toddlers,,17:00",
+  )
+
+  expect_room(files, "--room Infants", 1, """
+    2027-01-05 Infants: short from 17:00 to 24:00 (7 h)
+      17:00-24:00  required 1, on duty 0; 1 child at 1:4, set by Ava (7 months)
+
+    Problems in the records
+      attendance.csv line 2: "out" is blank. Ava counts as present on 2027-01-05 from 08:00 to 24:00
+
+    Audited 1 day (2027-01-05), Infants only.
+    Found 1 shortage, 7 h in all.
+    Correct the 1 problem in the records and audit again, as the result may change.
+    Left out 2 problems in other rooms.
+    """)
+}
+
+test "--room lists a break's problem, which names no room" with scenarios {
+  breaks = "2027-01-05,Jo,12:00,12:30\n2027-01-05,Lee,10:00,10:15"
+  expect_room(two_rooms(ava_and_ben, an_adult_each, breaks), "--room Toddlers", 3, """
+    Problems in the records
+      breaks.csv line 3: Lee's break on 2027-01-05 is outside their time in the rooms. Check the name and the times, and remove the row if both are right
+
+    Audited 1 day (2027-01-05), Toddlers only.
+    Found no shortages, but the records don't rule them out.
+    Correct the 1 problem in the records and audit again, as the result may change.
+    """)
+}
+
+test "--room with --triage totals just that room" with scenarios {
+  files = two_rooms(
+    "2027-01-05,Ava,Infants,08:00,17:00\n2027-01-05,Ben,Toddlers,08:00,",
+    "2027-01-05,Jo,Infants,08:00,\n2027-01-05,Sam,Toddlers,08:00,17:00",
+    a_break_each,
+  )
+
+  expect_room(files, "--triage --room infants", 1, """
+    2027-01-05 Infants: short from 12:00 to 12:30 (30 min)
+      12:00-12:30  required 1, on duty 0; 1 child at 1:4, set by Ava (7 months)
+
+    2027-01-05 Infants: may be short from 08:00 to 12:00 (4 h)
+      check staff.csv line 2
+
+    2027-01-05 Infants: may be short from 12:30 to 17:00 (4 h 30 min)
+      check staff.csv line 2
+
+    By room
+      Infants: 30 min confirmed, 8 h 30 min in doubt
+
+    Check first
+      staff.csv line 2: 8 h 30 min in doubt
+
+    Problems in the records
+      staff.csv line 2: "out" is blank. Jo isn't counted by this row, or in any other room, on 2027-01-05 from 08:00 to 24:00
+
+    Audited 1 day (2027-01-05), Infants only.
+    Found 1 shortage, 9 h in all.
+    Of that: 30 min confirmed, 8 h 30 min in doubt.
+    Correct the 1 problem in the records and audit again, as the result may change.
+    Left out 1 problem in other rooms.
+    """)
+}
+
+test "--room finds a room that only staff.csv names" with scenarios {
+  files = two_rooms(ava_and_ben, "{an_adult_each}\n2027-01-05,Kim,Gym,09:00,10:00")
+  expect_room(files, "--room gym", 3, """
+    Problems in the records
+      staff.csv line 4: Gym had staff on 2027-01-05, but no child signed in. Is a sheet missing?
+
+    Audited 1 day (2027-01-05), Gym only.
+    Found no shortages, but the records don't rule them out.
+    Correct the 1 problem in the records and audit again, as the result may change.
+    """)
+}
+
+test "--room refuses a room that no row names, and shows it as typed" with scenarios {
+  typed = each("Nursery", " big  \"Kids\" ", "Bébés", "-1", "")
+  with_center(two_rooms(ava_and_ben, an_adult_each), () => {
+    expect run_command("--room '{typed}' center") == CommandResult {
+      exit_code: 2,
+      stderr: "ratio-audit: no row of attendance.csv or staff.csv names the room \"{typed}\"\n",
+    }
+  })
+}
+
+test "another room's unusable row still stops the audit" with scenarios {
+  attendance = "2027-01-05,Ava,Infants,08:00,17:00\n,Ben,Toddlers,08:00,17:00"
+  with_center(two_rooms(attendance, an_adult_each), () => {
+    result = run_command("--room {each("Infants", "Nursery")} center")
+    expect result.exit_code == 2 and result.stdout.is_empty()
+    expect result.stderr.contains("attendance.csv line 3") and result == run_command("center")
+  })
+}
+
+test "--room can't be given twice, though --triage can" with scenarios {
+  with_center(two_rooms(ava_and_ben, an_adult_each), () => {
+    expect run_command("--room Infants center --room {each("Infants", "Toddlers")}")
+      == CommandResult {
+        exit_code: 2,
+        stderr: "ratio-audit: --room was given twice (see --help)\n",
+      }
+
+    expect run_command("--triage center --triage") == run_command("--triage center")
+  })
+}
+
+test "the help gives --room" with scenarios {
+  with_center(files_with(), () => { expect run_command("--help").stdout.contains("--room NAME") })
+}

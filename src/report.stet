@@ -148,7 +148,8 @@ fn summary_lines(audit: Audit, totals: Totals?) -> List<Text> {
   var lines = List<Text>()
   if audit.dates.first() is some(first) and audit.dates.last() is some(last) {
     range = if first == last { "{first}" } else { "{first} to {last}" }
-    lines.push("Audited {audit.dates.size.with_noun("day", "days")} ({range}).")
+    scope = if audit.only is some(only) { ", {only.room.shown} only" } else { "" }
+    lines.push("Audited {audit.dates.size.with_noun("day", "days")} ({range}){scope}.")
   }
 
   if not audit.shortages.is_empty() {
@@ -156,7 +157,10 @@ fn summary_lines(audit: Audit, totals: Totals?) -> List<Text> {
     lines.push("Found {audit.shortages.size.with_noun("shortage", "shortages")}, {total} in all.")
     if totals is some(parts) { lines.push("Of that: {parts.describe()}.") }
   } else if audit.problems.is_empty() {
-    lines.push("No room was ever short of adults.")
+    lines.push(match audit.only {
+      some(only) => "{only.room.shown} was never short of adults."
+      none => "No room was ever short of adults."
+    })
   } else {
     lines.push("Found no shortages, but the records don't rule them out.")
   }
@@ -164,6 +168,10 @@ fn summary_lines(audit: Audit, totals: Totals?) -> List<Text> {
   if not audit.problems.is_empty() {
     problems = audit.problems.size.with_noun("problem", "problems")
     lines.push("Correct the {problems} in the records and audit again, as the result may change.")
+  }
+
+  if audit.only is some(only) and only.left_out > 0 {
+    lines.push("Left out {only.left_out.with_noun("problem", "problems")} in other rooms.")
   }
 
   lines
