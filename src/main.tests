@@ -969,3 +969,54 @@ test "--room can't be given twice, though --triage can" with scenarios {
 test "the help gives --room" with scenarios {
   with_center(files_with(), () => { expect run_command("--help").stdout.contains("--room NAME") })
 }
+
+test "problems that are all in other rooms leave a room all clear" with scenarios {
+  files = two_rooms(ava_and_ben, "{an_adult_each}\n2027-01-05,Kim,Toddlers,09:00,")
+  expect_room(files, each("--room Infants", "--room Infants --triage"), 0, """
+    Audited 1 day (2027-01-05), Infants only.
+    Infants was never short of adults.
+    Left out 1 problem in other rooms.
+    """)
+}
+
+test "an adult who is also in a room that's left out still counts in neither" with scenarios {
+  files = two_rooms(ava_and_ben, "{an_adult_each}\n2027-01-05,Jo,Toddlers,09:00,10:00")
+  expect_room(files, "--room Infants --triage", 1, """
+    2027-01-05 Infants: may be short from 09:00 to 10:00 (1 h)
+      check staff.csv line 2, staff.csv line 4
+
+    By room
+      Infants: none confirmed, 1 h in doubt
+
+    Check first
+      staff.csv line 2: 1 h in doubt
+      staff.csv line 4: 1 h in doubt
+
+    Audited 1 day (2027-01-05), Infants only.
+    Found 1 shortage, 1 h in all.
+    Of that: none confirmed, 1 h in doubt.
+    Left out 1 problem in other rooms.
+    """)
+}
+
+test "--room lists the problems of a whole file, the ratios and the children" with scenarios {
+  // Line 3 of staff.csv is another room's, which mustn't hide line 3 of other files.
+  files = Files {
+    ..two_rooms("", an_adult_each),
+    ratios: "from_months,children_per_adult\n0,4\n18,3",
+    children: "child,born\nAva,2026-06-01\nBen,",
+  }
+
+  expect_room(files, "--room Infants", 3, """
+    Problems in the records
+      ratios.csv line 3: this ratio is stricter than a younger child's. The youngest child still sets the ratio
+      children.csv line 3: "born" is blank. Ben counts as a newborn
+      attendance.csv: no child ever signed in
+      staff.csv line 2: Infants had staff on 2027-01-05, but no child signed in. Is a sheet missing?
+
+    Audited 1 day (2027-01-05), Infants only.
+    Found no shortages, but the records don't rule them out.
+    Correct the 4 problems in the records and audit again, as the result may change.
+    Left out 1 problem in other rooms.
+    """)
+}

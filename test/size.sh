@@ -37,6 +37,7 @@ awk 'BEGIN {
 }'
 expect_total "Found 24,000 shortages, 12000 h in all."
 expect_total "Of that: 12000 h confirmed, none in doubt." --triage
+expect_total "Of that: 600 h confirmed, none in doubt." --triage --room "Room 1"
 
 # One room, where 3,000 children arrive and leave a second apart.
 start_files
