@@ -8,7 +8,7 @@ import ./days { Day, NamedRoom, room_is_judged_by_its_rows, split_into_days }
 import ./records { Entry, Name, Records, Visit }
 import ./room { Interval, is_reported }
 import ./rules
-import ./sheets { Problem, RowId, in_file_order }
+import ./sheets { Problem, RowId, Sheet, in_file_order }
 import ./spans { Second, Span }
 import ./wall_clock { WallClock }
 
@@ -112,9 +112,34 @@ pub fn Audit.of(records: Records, clock: WallClock) -> Audit {
   Audit { dates: days.map(day => day.date), shortages, problems }
 }
 
+// The row at this place is one of attendance.csv or staff.csv, and names another room.
+spec fn names_other_room(records: Records, sheet: Sheet, line: Size, room: Str) -> Bool {
+  (sheet is :attendance and has_other_room(records.attendance, line, room))
+    or (sheet is :staff and has_other_room(records.shifts, line, room))
+}
+
+spec fn has_other_room(visits: [Visit], line: Size, room: Str) -> Bool {
+  any visit in visits { visit.entry.line == line and visit.room.key != room }
+}
+
+pub spec fn is_in_other_room(problem: Problem, records: Records, room: Str) -> Bool {
+  problem.line is some(line) and names_other_room(records, problem.sheet, line, room)
+}
+
 // Cuts one room's part out of the whole center's audit of these records. The other rooms' rows
 // can't be dropped before the audit, since they say where else this room's adults were.
 pub fn Audit.for_room(take self, room: Name, records: Records) -> Audit {
+  // No other room's shortage is kept, and none of this room's is lost or changed.
+  claim every shortage in result.shortages { shortage.room.key == room.key }
+  claim result.shortages == @shortages.filter(shortage => shortage.room.key == room.key)
+
+  // Just the problems on other rooms' rows are left out, and each of those is counted.
+  claim result.problems
+    == @problems.filter(problem => not is_in_other_room(problem, records, room.key))
+  claim result.only is some(only)
+    and only.room == room
+    and only.left_out + result.problems.size == @problems.size
+
   elsewhere = rows_in_other_rooms(records, room.key)
   shortages = @shortages.filter(shortage => shortage.room.key == room.key)
   problems = @problems.filter(problem => {
@@ -126,6 +151,10 @@ pub fn Audit.for_room(take self, room: Name, records: Records) -> Audit {
 }
 
 fn rows_in_other_rooms(records: Records, room: Str) -> Set<RowId> {
+  claim every row: RowId {
+    result.has(row) == names_other_room(records, row.sheet, row.line, room)
+  }
+
   var rows = Set<RowId>()
   for visit in records.attendance {
     if visit.room.key != room {

@@ -3,7 +3,7 @@ import io
 import printf
 import system
 import zone
-import ./audit { Audit }
+import ./audit { Audit, is_in_other_room }
 import ./records { Files, Records, Unusable }
 import ./report
 import ./sheets { Sheet }
@@ -60,11 +60,28 @@ fn run(folder: Path, wants_triage: Bool, typed_room: Text?) -> u8 {
       and (result == 1) == not audit.shortages.is_empty()
   }
 
-  // The same goes for one room's part of the audit.
-  claim if succeeds and typed_room is not none {
-    last Audit.for_room returned audit
-      and (result == 0) == (audit.shortages.is_empty() and audit.problems.is_empty())
-      and (result == 1) == not audit.shortages.is_empty()
+  // Nor does one room's, and nothing in another room counts against it.
+  claim if succeeds and typed_room is some(typed) {
+    last Records.read returned records
+      and last Audit.of(records, _) returned whole
+      and last Records.find_room(_, typed) returned some(room)
+      and (result == 1) == whole.shortages.any(shortage => shortage.room.key == room.key)
+      and (result == 0)
+        == (result != 1 and whole.problems.all(each => is_in_other_room(each, records, room.key)))
+  }
+
+  // Neither report is given another room's shortage to show or count.
+  claim before report.render(shown, _) {
+    typed_room is none
+      or last Records.find_room returned some(room)
+        and every shortage in shown.shortages { shortage.room.key == room.key }
+  }
+
+  claim before report.render_triage(shown, triaged, _) {
+    typed_room is none
+      or last Records.find_room returned some(room)
+        and (every shortage in shown.shortages { shortage.room.key == room.key })
+        and every each in triaged { each.shortage.room.key == room.key }
   }
 
   clock = WallClock { zone: zone.local(system.time_zone()) }
