@@ -50,8 +50,9 @@ any other heading go unread,** as with `lunch start` or `second in`.
   the clocks go back, say which is meant, as in `01:30 EDT` or `01:30 EST`.
 
 ## Missing and contradictory records
-Each is listed in the report with its file and line, and rules out an all-clear. For those in this
-table, the audit assumes the worst, so a shortage may disappear once the record is corrected.
+Each is listed in the report with its file and line, and rules out an all-clear, unless `--room`
+leaves it out. For those in this table, the audit assumes the worst, so a shortage may disappear once
+the record is corrected.
 
 | Record | What's assumed |
 |-|-|
@@ -137,6 +138,25 @@ stretch's figures are still the worst case.
 Everything else is taken as written, including a table that's stricter for older children. **A missing
 row, or a mistake in anything taken as written, can still undo a confirmed shortage.**
 
+## Reporting on one room
+Add `--room NAME` once, before or after the folder, with or without `--triage`. NAME matches as names
+in the files do. If no row of attendance.csv or staff.csv names that room, the exit code is 2.
+
+    tmp/main --room infants example
+
+```text
+Audited 1 day (2027-01-05), Infants only.
+Infants was never short of adults.
+Left out 1 problem in other rooms.
+```
+
+The whole center is still audited, and whatever stops that stops this too. Only this room's shortages are
+shown and counted. Problems on rows of attendance.csv and staff.csv that name another room are left
+out, and all others are listed. The exit code goes by what's shown, so it's 0 here.
+
+**A problem that's left out may still bear on this room,** as when one of its adults is also signed in
+to another. The worst is assumed as usual. To see the problem, audit without `--room`.
+
 ## What's proved, and what's tested
 **Proved, from the rows as they're read to the list of shortages.** src/rules.stet states the rules on
 the rows, with the assumptions in the table above.
@@ -157,14 +177,20 @@ the rows, with the assumptions in the table above.
 
 **Proved of doubtful rows.** A row is trusted just if both times can be read and the second isn't
 before the first. Any other is flagged, and covers all of its day that it could mean. A break outside
-its adult's working day is always flagged. An audit's exit code is 0 just if it has no shortage and no
-flag, and 1 just if it has a shortage.
+its adult's working day is always flagged. Without `--room`, an audit's exit code is 0 just if it has
+no shortage and no flag, and 1 just if it has a shortage.
 
 **Proved of `--triage`, from the rows as they're read to the list of stretches.** src/outcomes.stet
 states the ways that the doubts may turn out.
 - However they turn out, the room is short at every second of a confirmed stretch.
 - Every shortage is kept. Each of its seconds is in exactly one of its stretches, and no other second is.
 - Every stretch in doubt has at least one row to check.
+
+**Proved of `--room`, once the room is found.**
+- Its part of the audit has all of that room's shortages, unchanged, and the report is given no other's.
+- That part lacks just the problems on rows that name another room, and has their number.
+- The exit code is 1 just if the room has a shortage, and 0 just if it has none and every problem is on
+  a row that names another room.
 
 **Checked on every call:** a time that's read isn't past the end of its day.
 
@@ -181,6 +207,8 @@ states the ways that the doubts may turn out.
 - With `--triage`: that no moment in doubt could have been confirmed, that records with no problems leave
   nothing in doubt, that a shortage is cut only where its verdict changes, which rows are to be checked,
   and the totals. The tests compare the stretches with a model that settles the doubts in every way.
+- With `--room`: finding the room by its name, its spelling, the refusals, and that each problem has the
+  line of its own row.
 
 The tests also compare the audit of generated files with a plain model, to the second, including on the
 days when the clocks change. Five years of 320 children take about two seconds. The time grows with the

@@ -60,7 +60,7 @@ fn run(folder: Path, wants_triage: Bool, typed_room: Text?) -> u8 {
       and (result == 1) == not audit.shortages.is_empty()
   }
 
-  // Nor does one room's, and nothing in another room counts against it.
+  // With one room, that goes for its shortages, and for the problems that aren't on another's rows.
   claim if succeeds and typed_room is some(typed) {
     last Records.read returned records
       and last Audit.of(records, _) returned whole

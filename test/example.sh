@@ -1,5 +1,5 @@
 #!/bin/sh
-# Runs the built program on the example folder, and checks that README.md shows both its reports.
+# Runs the built program on the example folder, and checks that README.md shows each of its reports.
 set -eu
 project=$(dirname "$0")/..
 
@@ -9,6 +9,7 @@ code=0
 code=0
 "$PROGRAM" --triage "$project/example" >> report || code=$?
 [ "$code" = 1 ]
+"$PROGRAM" --room infants "$project/example" >> report
 sed -n '/^```text$/,/^```$/p' "$project/README.md" | sed '/^```/d' | diff - report
 
 # A report that couldn't be written mustn't pass for an audit.
