@@ -158,41 +158,47 @@ out, and all others are listed. The exit code goes by what's shown, so it's 0 he
 to another. The worst is assumed as usual. To see the problem, audit without `--room`.
 
 ## What's proved, and what's tested
-**Proved, from the rows as they're read to the list of shortages.** src/rules.stet states the rules on
-the rows, with the assumptions in the table above.
-- On each date with attendance, from its first second to its last, a room is in a shortage at just
-  those seconds when its rows make it short. No shortage is a mere instant. A row includes its first
-  time and not its second, so a handoff leaves no gap.
-- Each interval's figures hold throughout it: the children, the number of adults on duty, and the adults
-  required, rounded up. A youngest child present sets the ratio, from the table's row for that age.
-  Ages follow from the birth date that's kept for each name.
-- An adult is never on duty during their break, or in two rooms at once. An adult's name counts at most
-  once in a room, and a child's no more often than the count of listings that's kept for it.
-- A child is always reported if the room has no adult signed in, or only adults on a break. A room with
-  no child never is.
-- A break never takes anyone off duty but the adult it names, and only while it could have lasted: a
-  shortage counts every adult who is surely in that room, in no other, and not on a break of their own.
-  This point and the one before are worded apart from the rules, in src/harms.stet.
+The proofs start from the rows once they've been read, and end before the report is printed. **Reading
+the files and printing the report are only tested.**
+
+**Proved of shortages,** with the assumptions under "Missing and contradictory records". src/rules.stet
+states the rules, and src/harms.stet what must never happen.
+- On each date with attendance, every second when a room had too few adults is in a shortage, and no
+  other second is. No shortage is a mere instant, and a handoff at one instant leaves no gap.
+- The figures for each part of a shortage hold throughout it: the number of children, the number of
+  adults on duty, and the adults required, rounded up. The youngest child present sets the ratio, by the
+  table's row for their age that day.
+- An adult is never on duty during their break, or in two rooms at once.
+- An adult counts at most once in a room. So does a child, unless children.csv repeats the name, which
+  then counts at most once for each listing.
+- A room with a child is always short if no adult is signed in, or all of them are on a break. A room
+  with no child never is.
+- A break never takes anyone off duty but the adult it names, and only while it could have lasted. Every
+  adult who is surely in the room, in no other, and not on a break is counted.
 - If the ratios never tighten with age, a room that passes meets the ratio of every child in it.
 
-**Proved of doubtful rows.** A row is trusted just if both times can be read and the second isn't
-before the first. Any other is flagged, and covers all of its day that it could mean. A break outside
-its adult's working day is always flagged. Without `--room`, an audit's exit code is 0 just if it has
-no shortage and no flag, and 1 just if it has a shortage.
+**Proved of doubtful rows.**
+- A row is trusted just if both times can be read and the second isn't before the first. Any other covers
+  all of its day that it could mean, and is flagged.
+- If any row is doubtful in that way, the whole center's audit has at least one problem. That it has one
+  for each such row is only tested.
+- A break outside its adult's working day is flagged. That's proved for dates with attendance, and only
+  tested for others.
+- Without `--room`, the exit code is 0 just if there's no shortage and no problem, and 1 just if there's
+  a shortage.
 
-**Proved of `--triage`, from the rows as they're read to the list of stretches.** src/outcomes.stet
-states the ways that the doubts may turn out.
+**Proved of `--triage`.** src/outcomes.stet states the ways that the doubts may turn out.
 - However they turn out, the room is short at every second of a confirmed stretch.
 - Every shortage is kept. Each of its seconds is in exactly one of its stretches, and no other second is.
 - Every stretch in doubt has at least one row to check.
 
 **Proved of `--room`, once the room is found.**
-- Its part of the audit has all of that room's shortages, unchanged, and the report is given no other's.
-- That part lacks just the problems on rows that name another room, and has their number.
-- The exit code is 1 just if the room has a shortage, and 0 just if it has none and every problem is on
+- All of that room's shortages are kept unchanged, and no other room's is.
+- Just the problems on rows that name another room are left out, and they're counted.
+- The exit code is 1 just if the room has a shortage. It's 0 just if it has none, and every problem is on
   a row that names another room.
 
-**Checked on every call:** a time that's read isn't past the end of its day.
+**Checked whenever a time is read:** it isn't past the end of its day.
 
 **Only tested:**
 - Reading: the CSV and its headings, that none of its rows is left out, the ratio table, the text of
@@ -200,10 +206,12 @@ states the ways that the doubts may turn out.
   counting a repeated name's listings and keeping its latest birth date.
 - That names which really differ are never counted as one. The tests try Unicode's characters one by
   one, short runs of words and marks, added text, and one changed letter in names of up to 80,000 letters.
-- Flagging other rows that contradict each other, and missing sheets.
-- That the mistakes in the table above don't hide a shortage. The tests make up to one for each person,
-  in records that are right, and expect a flag and a report at least as bad as the true one.
-- Printing the report, its order, and which adults it names.
+- Flagging the other problems, such as rows that contradict each other, a child who isn't in
+  children.csv, and a missing sheet.
+- That the mistakes in the table of missing and contradictory records don't hide a shortage. The tests
+  make up to one for each person, in records that are right, and expect a flag and a report at least as
+  bad as the true one.
+- Printing: that the report shows all that was found, its order, and which adults it names.
 - With `--triage`: that no moment in doubt could have been confirmed, that records with no problems leave
   nothing in doubt, that a shortage is cut only where its verdict changes, which rows are to be checked,
   and the totals. The tests compare the stretches with a model that settles the doubts in every way.
