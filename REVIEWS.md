@@ -51,3 +51,43 @@ table is `0,4`, `18,6` and `36,10`, and "all-clear" means exit 0 and that nothin
 - A CSV file that's a link to outside the folder, such as a shared ratios.csv, stops the audit with 2.
   The message is for a programmer, and README.md doesn't mention it. A link to the whole folder works.
 - On 9999-12-31 in New York, a time after 18:59:59 is printed as 18:59:59. The lengths are right.
+
+## 2027-01-06, at 2865871 (a second look, where the review above didn't go)
+**No bug found.**
+
+### What I tried
+- The flags for overlaps, stray breaks and missing sheets, in 2,500 generated folders: each names the right
+  rows, and none is missing. Shuffling the rows changed no shortage, total or exit code of the whole report.
+- Stays across every clock change of 2026 and 2027, in 201 zones, and 11 ways to set `TZ`. Old and odd dates.
+- Every birth date of two years, around the ages of 12, 18 and 36 months. The largest ratio.
+- 6,000 damaged copies of example/: no panic, and no terminal escape in a report. Two ditto marks in every
+  pair of a file's cells, below the headings: each was refused or flagged.
+- Odd folder names, one folder of records inside another, and a named pipe.
+- A year of 320 children with one mistake throughout: no birth dates, every `out` unreadable, columns
+  swapped, rows pasted twice, one room or one date. A million blank rows, and 16,384 columns. All took
+  under 4 s and 400 MB.
+
+### More gaps for the owner to decide
+README.md, NOTES.md or the ticket allows each of these. I saw each one, and the worst come first.
+
+1. **An adult's noon arrival typed as `12:00 AM` covers the whole morning.** A baby is there from 08:00 to
+   16:00, and Maria from `12:00 AM` to `4:00 PM`: all-clear, though the baby was alone for 4 h. So is
+   `01:00` to `4:00 PM`, for an arrival at 1 PM. README.md's list of unflagged mistakes has neither.
+2. **A child's row that's pasted into staff.csv counts as an adult.** Maria has five babies, and the row of
+   Ava, who is 7 months old by children.csv, is in both files: all-clear, where 8 h were short.
+3. **Some numbered columns still go unread.** Breaks kept in staff.csv, under `start`, `end`, `start 2` and
+   `end 2`, don't stop the audit, as those aren't that file's time headings. Nor does a fifth baby under
+   `child 2` in attendance.csv. Each gave an all-clear for a room that was short.
+4. **Other files in the folder are ignored without a word.** The only adult's break is in
+   `breaks (1).csv`, beside breaks.csv: all-clear.
+5. **A ratio table typed in years is taken as months.** With `0,4`, `2,6` and `3,10`, one adult with five
+   7-month-olds gets an all-clear, which doesn't show the table that was used.
+6. **With `--room`, the order of the rows can decide the exit code.** Ava is in both Infants and Toddlers
+   from 08:00, and each has an adult. `--room Infants` exits with 0 if her Infants row is first, and with 3
+   if it's second. This belongs with the open question in NOTES.md.
+
+### Small things
+- `4:00 P.M.` is flagged with "could be morning or afternoon, so it needs AM or PM", which doesn't say
+  that the dots are the trouble.
+- An adult who is in one room twice, and in another at the same time, is flagged with both "Counted once"
+  and "Counted in neither". She's counted in neither, which is right.
