@@ -1020,3 +1020,52 @@ test "--room lists the problems of a whole file, the ratios and the children" wi
     Left out 1 problem in other rooms.
     """)
 }
+
+test "--room lists another room's problem with an adult who is here that day" with scenarios {
+  files = two_rooms(
+    "2027-01-05,Ava,Infants,08:00,17:00\n2027-01-05,Ben,Toddlers,08:00,",
+    "{an_adult_each}\n2027-01-05,Jo,Toddlers,07:00,",
+  )
+
+  expect_room(files, "--room Infants", 1, """
+    2027-01-05 Infants: short from 08:00 to 17:00 (9 h)
+      08:00-17:00  required 1, on duty 0; 1 child at 1:4, set by Ava (7 months)
+
+    Problems in the records
+      staff.csv line 4: "out" is blank. Jo isn't counted by this row, or in any other room, on 2027-01-05 from 07:00 to 24:00
+
+    Audited 1 day (2027-01-05), Infants only.
+    Found 1 shortage, 9 h in all.
+    Correct the 1 problem in the records and audit again, as the result may change.
+    Left out 1 problem in other rooms.
+    """)
+}
+
+test "--room lists the missing birth date of a child who is here on any day" with scenarios {
+  files = two_rooms(
+    "{ava_and_ben}\n2027-01-05,Cy,Toddlers,08:00,17:00\n2027-01-06,Cy,Infants,08:00,17:00",
+    "{an_adult_each}\n2027-01-06,Jo,Infants,08:00,17:00",
+  )
+
+  expect_room(files, "--room Infants", 3, """
+    Problems in the records
+      attendance.csv line 4: Cy isn't in children.csv, and counts as a newborn
+
+    Audited 2 days (2027-01-05 to 2027-01-06), Infants only.
+    Found no shortages, but the records don't rule them out.
+    Correct the 1 problem in the records and audit again, as the result may change.
+    """)
+}
+
+test "--room leaves out its adult's other days, and another room's missing sheet" with scenarios {
+  files = two_rooms(
+    "{ava_and_ben}\n2027-01-06,Ben,Toddlers,08:00,17:00",
+    "{an_adult_each}\n2027-01-05,Jo,Gym,17:00,18:00\n2027-01-06,Jo,Toddlers,08:00,",
+  )
+
+  expect_room(files, "--room Infants", 0, """
+    Audited 2 days (2027-01-05 to 2027-01-06), Infants only.
+    Infants was never short of adults.
+    Left out 2 problems in other rooms.
+    """)
+}
