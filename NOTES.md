@@ -1,10 +1,7 @@
 # Notes
 
 ## Open questions about the spec
-Should `--room` list a problem that's on another room's row, but bears on this room? Someone in two rooms
-at once is flagged only on the later stay, and a child with no birth date only on their first row. As
-the ticket words it, such a problem is left out, though the worst is still assumed. So a room's report
-can have a shortage without the problem behind it, or be an all-clear.
+None.
 
 ## Rules that must always hold
 1. Every moment when a room had too few adults is in the report, however brief, and no other is.
@@ -15,13 +12,15 @@ can have a shortage without the problem behind it, or be an all-clear.
 5. Nobody counts twice in a room, and no adult counts in two rooms at once.
 6. A missing or contradictory record is flagged. The audit assumes the worst about it, unless README.md
    says that it's used as written, as a break outside its adult's working day is.
-7. A flagged row never leads to an all-clear. With `--room`, a row of attendance.csv or staff.csv that
-   names another room doesn't count against this one, and the report says how many problems it left out.
+7. A flagged row never leads to an all-clear. With `--room`, a problem on another room's row counts only
+   where README.md says that it's listed, and the report says how many problems it left out.
 8. A break never takes anyone off duty but the adult it names, and only while it could have lasted.
 9. Rooms or people whose names really differ are never counted as one.
 10. With `--triage`, a confirmed moment is still short however the doubts that README.md lists are settled.
 11. Every moment of the plain report's shortages is in exactly one stretch, and no other moment is.
 12. Every stretch in doubt names a row to check, and records with no problems leave nothing in doubt.
+13. `--room` never leaves out a problem about someone who has a row for this room that day.
+14. The order of the rows never changes the exit code, with or without `--room`.
 
 ## Other rules
 - The youngest child sets the ratio even if the table is stricter for an older child who is present.

@@ -145,17 +145,22 @@ in the files do. If no row of attendance.csv or staff.csv names that room, the e
     tmp/main --room infants example
 
 ```text
+Problems in the records
+  staff.csv line 5: "out" is blank. Jon isn't counted by this row, or in any other room, on 2027-01-05 from 15:00 to 24:00
+
 Audited 1 day (2027-01-05), Infants only.
-Infants was never short of adults.
-Left out 1 problem in other rooms.
+Found no shortages, but the records don't rule them out.
+Correct the 1 problem in the records and audit again, as the result may change.
 ```
 
 The whole center is still audited, and whatever stops that stops this too. Only this room's shortages are
-shown and counted. Problems on rows of attendance.csv and staff.csv that name another room are left
-out, and all others are listed. The exit code goes by what's shown, so it's 0 here.
+shown and counted. A problem on a row of attendance.csv or staff.csv that names another room is listed if:
+- that row's person has a row for this room, in the same file and on the same date, as Jon does here
+- it's about a child's missing or too late birth date, which makes them a newborn for a stay in this room
+  on any date
 
-**A problem that's left out may still bear on this room,** as when one of its adults is also signed in
-to another. The worst is assumed as usual. To see the problem, audit without `--room`.
+Otherwise it's left out, as another room's "Is a sheet missing?" always is, and the report's last line
+says how many were. All other problems are listed. The exit code goes by what's shown, so it's 3 here.
 
 ## What's proved, and what's tested
 The proofs start from the rows once they've been read, and end before the report is printed. **Reading
@@ -194,9 +199,10 @@ states the rules, and src/harms.stet what must never happen.
 
 **Proved of `--room`, once the room is found.**
 - All of that room's shortages are kept unchanged, and no other room's is.
-- Just the problems on rows that name another room are left out, and they're counted.
-- The exit code is 1 just if the room has a shortage. It's 0 just if it has none, and every problem is on
-  a row that names another room.
+- Just the problems that "Reporting on one room" says are left out, and they're counted. So none is left
+  out that's on a row of someone who is in the room that day, except another room's missing sheet.
+- The exit code is 1 just if the room has a shortage. It's 0 just if it has none, and every problem is one
+  that's left out.
 
 **Checked whenever a time is read:** it isn't past the end of its day.
 
@@ -216,7 +222,8 @@ states the rules, and src/harms.stet what must never happen.
   nothing in doubt, that a shortage is cut only where its verdict changes, which rows are to be checked,
   and the totals. The tests compare the stretches with a model that settles the doubts in every way.
 - With `--room`: finding the room by its name, its spelling, the refusals, and that each problem has the
-  line of its own row.
+  line of its own row, and is marked rightly as about a birth date or a missing sheet.
+- That the order of the rows never changes the exit code, with or without `--room`.
 
 The tests also compare the audit of generated files with a plain model, to the second, including on the
 days when the clocks change. Five years of 320 children take about two seconds. The time grows with the

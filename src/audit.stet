@@ -5,10 +5,11 @@ part harms
 import time
 import ./contradictions
 import ./days { Day, NamedRoom, room_is_judged_by_its_rows, split_into_days }
+import ./one_room { is_left_out, problems_to_list }
 import ./records { Entry, Name, Records, Visit }
 import ./room { Interval, is_reported }
 import ./rules
-import ./sheets { Problem, RowId, Sheet, in_file_order }
+import ./sheets { Problem, in_file_order }
 import ./spans { Second, Span }
 import ./wall_clock { WallClock }
 
@@ -25,7 +26,7 @@ spec fn Shortage.is_filled(self) -> Bool {
     }
 }
 
-// `left_out` is the number of problems that are on other rooms' rows.
+// `left_out` is the number of problems that bear only on other rooms.
 pub data OneRoom { room: Name, left_out: Size }
 
 // `only` is none if the audit is for the whole center.
@@ -112,20 +113,6 @@ pub fn Audit.of(records: Records, clock: WallClock) -> Audit {
   Audit { dates: days.map(day => day.date), shortages, problems }
 }
 
-// The row at this place is one of attendance.csv or staff.csv, and names another room.
-spec fn names_other_room(records: Records, sheet: Sheet, line: Size, room: Str) -> Bool {
-  (sheet is :attendance and has_other_room(records.attendance, line, room))
-    or (sheet is :staff and has_other_room(records.shifts, line, room))
-}
-
-spec fn has_other_room(visits: [Visit], line: Size, room: Str) -> Bool {
-  any visit in visits { visit.entry.line == line and visit.room.key != room }
-}
-
-pub spec fn is_in_other_room(problem: Problem, records: Records, room: Str) -> Bool {
-  problem.line is some(line) and names_other_room(records, problem.sheet, line, room)
-}
-
 // Cuts one room's part out of the whole center's audit of these records. The other rooms' rows
 // can't be dropped before the audit, since they say where else this room's adults were.
 pub fn Audit.for_room(take self, room: Name, records: Records) -> Audit {
@@ -133,40 +120,16 @@ pub fn Audit.for_room(take self, room: Name, records: Records) -> Audit {
   claim every shortage in result.shortages { shortage.room.key == room.key }
   claim result.shortages == @shortages.filter(shortage => shortage.room.key == room.key)
 
-  // Just the problems on other rooms' rows are left out, and each of those is counted.
-  claim result.problems
-    == @problems.filter(problem => not is_in_other_room(problem, records, room.key))
+  // Just the problems with no bearing on this room are left out, and each of those is counted.
+  claim result.problems == @problems.filter(problem => not is_left_out(problem, records, room.key))
   claim result.only is some(only)
     and only.room == room
     and only.left_out + result.problems.size == @problems.size
 
-  elsewhere = rows_in_other_rooms(records, room.key)
   shortages = @shortages.filter(shortage => shortage.room.key == room.key)
-  problems = @problems.filter(problem => {
-    not (problem.line is some(line) and elsewhere.has(RowId { sheet: problem.sheet, line }))
-  })
-
+  problems = problems_to_list(@problems, records, room.key)
   only = OneRoom { room, left_out: @problems.size - problems.size }
   Audit { dates: @dates, shortages, problems, only }
-}
-
-fn rows_in_other_rooms(records: Records, room: Str) -> Set<RowId> {
-  claim every row: RowId {
-    result.has(row) == names_other_room(records, row.sheet, row.line, room)
-  }
-
-  var rows = Set<RowId>()
-  for visit in records.attendance {
-    if visit.room.key != room {
-      rows.add(RowId { sheet: :attendance, line: visit.entry.line })
-    }
-  }
-
-  for visit in records.shifts {
-    if visit.room.key != room { rows.add(RowId { sheet: :staff, line: visit.entry.line }) }
-  }
-
-  rows
 }
 
 fn shortages_on(day: Day, records: Records, day_end: Second) -> List<Shortage> {

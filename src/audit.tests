@@ -327,16 +327,23 @@ test "of any three stays of one person, an overlap is flagged and nothing else" 
   }
 }
 
-fn World.is_in_other_room(self, problem: Problem, room: Place) -> Bool {
+fn World.leaves_out(self, problem: Problem, room: Place) -> Bool {
   line = problem.line else return false
-  match problem.sheet {
-    :attendance => @children[line - 2].room != room
-    :staff => @staff[line - 2].room != room
-    :ratios | :children | :breaks => false
+  rows = match problem.sheet {
+    :attendance => @children
+    :staff => @staff
+    :ratios | :children | :breaks => return false
   }
+
+  flagged = rows[line - 2]
+  if problem.message.ends_with("Is a sheet missing?") { return flagged.room != room }
+
+  stays = rows.filter(row => row.person == flagged.person and row.room == room)
+  if problem.message.ends_with("counts as a newborn") { return stays.is_empty() }
+  stays.all(row => row.is_second_day != flagged.is_second_day)
 }
 
-test "one room's audit has the model's shortages there, and no problem on another room's row" (
+test "one room's audit has the model's shortages there, and just the problems that bear on it" (
   world: World,
   room: Place,
 ) {
@@ -351,6 +358,6 @@ test "one room's audit has the model's shortages there, and no problem on anothe
   expect audit.dates == whole.dates
   expect audit.shortages.map(shortage => shortage.stretch())
     == world.stretches(false, room) + world.stretches(true, room)
-  expect audit.problems == whole.problems.filter(each => not world.is_in_other_room(each, room))
-  expect audit.only?.left_out == whole.problems.count(each => world.is_in_other_room(each, room))
+  expect audit.problems == whole.problems.filter(each => not world.leaves_out(each, room))
+  expect audit.only?.left_out == whole.problems.count(each => world.leaves_out(each, room))
 }

@@ -50,7 +50,7 @@ fn children_without_ages(records: Records) -> List<Problem> {
 
     if flagged.add(entry.person.key) {
       message = "{entry.person.shown} {reason}"
-      problems.push(Problem { sheet: :attendance, line: entry.line, message })
+      problems.push(Problem { sheet: :attendance, line: entry.line, message, subject: :birth_date })
     }
   }
 
@@ -111,7 +111,12 @@ fn rooms_without_children(day: Day) -> List<Problem> {
       if accounted_for.add(visit.room.key) {
         message =
           "{visit.room.shown} had staff on {day.date}, but no child signed in. Is a sheet missing?"
-        problems.push(Problem { sheet: :staff, line: visit.entry.line, message })
+        problems.push(Problem {
+          sheet: :staff,
+          line: visit.entry.line,
+          message,
+          subject: :missing_sheet,
+        })
       }
     }
   }

@@ -141,3 +141,24 @@ proof fn day_counts_adults(day: Day, records: Records, adults: [Text], room: Str
   prove every adult in adults { working.has(adult) }
   pigeonhole(adults, adult => adult, working)
 }
+
+// A room's report has every problem on the rows of someone who is in that room that day. A missing
+// sheet is about a room, and not about the adult on whose row it's flagged.
+pub proof fn room_is_told_of_its_people(
+  whole: Audit,
+  records: Records,
+  problem: Problem,
+  flagged: Visit,
+  stay: Visit,
+) {
+  require whole.problems.has(problem), problem.subject is not :missing_sheet
+  require problem.line == flagged.entry.line
+  require flagged.entry.person.key == stay.entry.person.key, flagged.entry.date == stay.entry.date
+  require match problem.sheet {
+    :attendance => records.attendance.has(flagged) and records.attendance.has(stay)
+    :staff => records.shifts.has(flagged) and records.shifts.has(stay)
+    :ratios | :children | :breaks => true
+  }
+
+  claim whole.for_room(stay.room, records).problems.has(problem)
+}

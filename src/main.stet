@@ -3,7 +3,8 @@ import io
 import printf
 import system
 import zone
-import ./audit { Audit, is_in_other_room }
+import ./audit { Audit }
+import ./one_room { is_left_out }
 import ./records { Files, Records, Unusable }
 import ./report
 import ./sheets { Sheet }
@@ -60,14 +61,14 @@ fn run(folder: Path, wants_triage: Bool, typed_room: Text?) -> u8 {
       and (result == 1) == not audit.shortages.is_empty()
   }
 
-  // With one room, that goes for its shortages, and for the problems that aren't on another's rows.
+  // With one room, that goes for its shortages, and for the problems that bear on it.
   claim if succeeds and typed_room is some(typed) {
     last Records.read returned records
       and last Audit.of(records, _) returned whole
       and last Records.find_room(_, typed) returned some(room)
       and (result == 1) == whole.shortages.any(shortage => shortage.room.key == room.key)
       and (result == 0)
-        == (result != 1 and whole.problems.all(each => is_in_other_room(each, records, room.key)))
+        == (result != 1 and whole.problems.all(each => is_left_out(each, records, room.key)))
   }
 
   // Neither report is given another room's shortage to show or count.

@@ -992,10 +992,13 @@ test "an adult who is also in a room that's left out still counts in neither" wi
       staff.csv line 2: 1 h in doubt
       staff.csv line 4: 1 h in doubt
 
+    Problems in the records
+      staff.csv line 4: Jo is in both Toddlers and Infants on 2027-01-05 from 09:00 to 10:00 (see line 2). Counted in neither
+
     Audited 1 day (2027-01-05), Infants only.
     Found 1 shortage, 1 h in all.
     Of that: none confirmed, 1 h in doubt.
-    Left out 1 problem in other rooms.
+    Correct the 1 problem in the records and audit again, as the result may change.
     """)
 }
 

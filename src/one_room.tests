@@ -3,8 +3,7 @@
 import random
 import ./audit { Audit }
 import ./fixtures { files_with, utc }
-import ./records { Files, Records }
-import ./sheets { Sheet }
+import ./records { Files }
 
 type Place = red | blue
 
@@ -101,4 +100,29 @@ test "both hold for any two stays of one person, in either order" {
       for center in centers { check_nothing_is_hidden(center) }
     }
   }
+}
+
+test "a birth date that's too late is listed just if the child is here before it" {
+  is_second_day = each(false, true)
+  unborn = Stay { is_second_day: false, person: :eve, room: :blue, times: :morning }
+  here = Stay { is_second_day, person: :eve, room: :red, times: :afternoon }
+  audit = audit_of(:red, Center { children: [unborn, here] }.records())
+  expect (audit.problems.size, audit.only?.left_out) == if is_second_day { (0, 1) } else { (1, 0) }
+}
+
+test "a missing birth date doesn't bring along the other problems on its row" {
+  away = Stay { is_second_day: false, person: :kit, room: :blue, times: :no_end }
+  here = Stay { is_second_day: true, person: :kit, room: :red, times: :morning }
+  audit = audit_of(:red, Center { children: [away, here] }.records())
+  expect audit.problems.map(problem => problem.describe())
+    == ["attendance.csv line 2: kit isn't in children.csv, and counts as a newborn"]
+  expect audit.only?.left_out == 1
+}
+
+test "a child and an adult with one name aren't one person" {
+  away = Stay { is_second_day: false, person: :ava, room: :blue, times: :no_end }
+  here = Stay { ..away, room: :red, times: :morning }
+  (child, adult) = each((away, here), (here, away))
+  audit = audit_of(:red, Center { children: [child], staff: [adult] }.records())
+  expect audit.problems.is_empty() and audit.only?.left_out == 1
 }

@@ -21,8 +21,12 @@ pub fn RowId.order(self) -> (Int, Size) { (Int(@sheet), @line) }
 
 pub fn RowId.describe(self) -> Text { "{@sheet.file_name()} line {@line}" }
 
+// What a problem is about, which decides the rooms that it bears on. Any subject but `row` may
+// affect many rows, and is flagged on just one of them.
+pub type Subject = row | birth_date | missing_sheet
+
 // `line` is none if the problem is with the whole file.
-pub data Problem { sheet: Sheet, line: Size?, message: Text }
+pub data Problem { sheet: Sheet, line: Size?, message: Text, subject: Subject = :row }
 
 pub fn Problem.describe(self) -> Text {
   place = if @line is some(line) { " line {line}" } else { "" }

@@ -9,7 +9,9 @@ code=0
 code=0
 "$PROGRAM" --triage "$project/example" >> report || code=$?
 [ "$code" = 1 ]
-"$PROGRAM" --room infants "$project/example" >> report
+code=0
+"$PROGRAM" --room infants "$project/example" >> report || code=$?
+[ "$code" = 3 ]
 sed -n '/^```text$/,/^```$/p' "$project/README.md" | sed '/^```/d' | diff - report
 
 # A report that couldn't be written mustn't pass for an audit.
