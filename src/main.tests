@@ -1072,3 +1072,19 @@ test "--room leaves out its adult's other days, and another room's missing sheet
     Left out 2 problems in other rooms.
     """)
 }
+
+test "a misspelled room doesn't leave the real one all clear" with scenarios {
+  var files = infants_with("2027-01-05,Jo,Infants,08:00,17:00")
+  files.attendance = files.attendance.replace(
+    "Eli,Infants,08:00,17:00",
+    "Eli,Infant,08:00,12:00\n2027-01-05,Eli,infant,12:00,17:00",
+  )
+  expect_room(files, each("--room Infants", "--room Infants --triage"), 3, """
+    Problems in the records
+      attendance.csv line 6: Infant has children, but staff.csv never names it. Check the room's name
+
+    Audited 1 day (2027-01-05), Infants only.
+    Found no shortages, but the records don't rule them out.
+    Correct the 1 problem in the records and audit again, as the result may change.
+    """)
+}
