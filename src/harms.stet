@@ -162,3 +162,18 @@ pub proof fn room_is_told_of_its_people(
 
   claim whole.for_room(stay.room, records).problems.has(problem)
 }
+
+// A child in a room that no adult's row names could really have been in any room, so no report may
+// be an all-clear.
+pub proof fn misplaced_child_rules_out_all_clears(
+  records: Records,
+  clock: WallClock,
+  stay: Visit,
+  room: Name,
+) {
+  require records.attendance.has(stay)
+  require every shift in records.shifts { shift.room.key != stay.room.key }
+  claim if Audit.of(records, clock) returns whole {
+    whole.problems.size > 0 and whole.for_room(room, records).problems.size > 0
+  }
+}
