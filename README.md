@@ -67,6 +67,9 @@ the record is corrected.
 These are flagged and used as written: a row whose two times are the same, a room with staff but no
 children all day, an empty attendance file, and a ratio that's stricter than a younger child's.
 
+So is a room of attendance.csv that staff.csv names on no date, since it may be misspelled. It's flagged
+once, on its first row. **A wrong room that staff.csv does name isn't caught.**
+
 So is **a break outside its adult's working day,** since the records can't tell a floater's own break
 from a wrong name or time. It takes nobody else off duty, and leaves that adult's time in the rooms
 alone. This is an exception to assuming the worst: correcting such a row can bring a shortage to light.
@@ -158,6 +161,7 @@ shown and counted. A problem on a row of attendance.csv or staff.csv that names 
 - that row's person has a row for this room, in the same file and on the same date, as Jon does here
 - it's about a child's missing or too late birth date, which makes them a newborn for a stay in this room
   on any date
+- it's about a room that staff.csv never names, which could be this room misspelled
 
 Otherwise it's left out, as another room's "Is a sheet missing?" always is, and the report's last line
 says how many were. All other problems are listed. The exit code goes by what's shown, so it's 3 here.
@@ -189,6 +193,8 @@ states the rules, and src/harms.stet what must never happen.
   for each such row is only tested.
 - A break outside its adult's working day is flagged. That's proved for dates with attendance, and only
   tested for others.
+- If a child is in a room that staff.csv never names, no report is an all-clear, whichever room it's for.
+  That each such room is flagged, once and on its first row, is only tested.
 - Without `--room`, the exit code is 0 just if there's no shortage and no problem, and 1 just if there's
   a shortage.
 

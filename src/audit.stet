@@ -90,6 +90,9 @@ pub fn Audit.of(records: Records, clock: WallClock) -> Audit {
   // A break outside its adult's working day changes no figure, so only its flag stops an all-clear.
   claim every day in split_into_days(records) { rules.flags_stray_breaks(result.problems, day) }
 
+  // Nor does anything but its flag tell the real room of a child whose room is misspelled.
+  claim rules.flags_unstaffed_rooms(result.problems, records)
+
   days = split_into_days(records)
   prove every later in 0..days.size {
     every index in 0..later { days[index].date < days[later].date }

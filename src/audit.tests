@@ -236,11 +236,12 @@ test "the report has each shortage, interval, adult and problem of the audit" (
 test "a row with any two times agrees with the model, and is flagged unless they're in order" {
   season = each(Season.all)
   marks: List<Mark?> = [none, 0, 1, 2, 3, 4, 5, 6, 7]
+  day_before = ModelRow { ..whole_day, is_second_day: false }  // So staff.csv names the room.
   for start in marks {
     for end in marks {
       row = ModelRow { ..whole_day, start, end }
       for (sheet, world) in [
-        (Sheet.attendance, World { season, children: [row] }),
+        (Sheet.attendance, World { season, children: [row], staff: [day_before] }),
         (Sheet.staff, World { season, children: [whole_day], staff: [row] }),
         (Sheet.breaks, World { season, children: [whole_day], staff: [whole_day], breaks: [row] }),
       ] {
@@ -327,6 +328,17 @@ test "of any three stays of one person, an overlap is flagged and nothing else" 
   }
 }
 
+test "a room that has no staff on any date is flagged on its first row, and no other is" (
+  world: World,
+) {
+  first_lines = Place.all
+    .filter(room => world.staff.all(row => row.room != room))
+    .filter_map(room => world.children.find_where(row => row.room == room).map(index => index + 2))
+  flagged = world.audit().problems.filter(each => each.message.ends_with("Check the room's name"))
+  expect flagged.map(each => (each.sheet, Int(each.line else 0)))
+    == first_lines.sorted().map(line => (Sheet.attendance, line))
+}
+
 fn World.leaves_out(self, problem: Problem, room: Place) -> Bool {
   line = problem.line else return false
   rows = match problem.sheet {
@@ -336,6 +348,7 @@ fn World.leaves_out(self, problem: Problem, room: Place) -> Bool {
   }
 
   flagged = rows[line - 2]
+  if problem.message.ends_with("Check the room's name") { return false }
   if problem.message.ends_with("Is a sheet missing?") { return flagged.room != room }
 
   stays = rows.filter(row => row.person == flagged.person and row.room == room)

@@ -11,14 +11,16 @@ import ./wall_clock { WallClock }
 
 pub fn find_all(records: Records, days: [Day], clock: WallClock) -> List<Problem> {
   claim every day in days { rules.flags_stray_breaks(result, day) }
+  claim rules.flags_unstaffed_rooms(result, records)
 
-  var problems = children_without_ages(records)
+  var problems = children_without_ages(records) + rooms_without_staff(records)
   if records.attendance.is_empty() {
     problems.push(Problem { sheet: :attendance, line: none, message: "no child ever signed in" })
   }
 
   for done, day in days {
     invariant every each in days[..done] { rules.flags_stray_breaks(problems, each) }
+    invariant rules.flags_unstaffed_rooms(problems, records)
 
     for key, visits in day.attendance {
       listings = records.births.get(key)?.listings() else 1
@@ -51,6 +53,32 @@ fn children_without_ages(records: Records) -> List<Problem> {
     if flagged.add(entry.person.key) {
       message = "{entry.person.shown} {reason}"
       problems.push(Problem { sheet: :attendance, line: entry.line, message, subject: :birth_date })
+    }
+  }
+
+  problems
+}
+
+// If a room's name was misspelled, the real room would otherwise pass with a child too few.
+fn rooms_without_staff(records: Records) -> List<Problem> {
+  claim rules.flags_unstaffed_rooms(result, records)
+
+  var problems = List<Problem>()
+  var accounted_for = Set.of(records.shifts.map(shift => shift.room.key))
+  for done, visit in records.attendance {
+    invariant (any problem in problems { problem.subject is :room_name })
+      or ((every room in accounted_for { rules.is_staffed(records, room) })
+        and every stay in records.attendance[..done] { accounted_for.has(stay.room.key) })
+
+    if accounted_for.add(visit.room.key) {
+      message =
+        "{visit.room.shown} has children, but staff.csv never names it. Check the room's name"
+      problems.push(Problem {
+        sheet: :attendance,
+        line: visit.entry.line,
+        message,
+        subject: :room_name,
+      })
     }
   }
 

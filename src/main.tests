@@ -300,8 +300,12 @@ test "rooms whose names differ only at the end don't share their adults" with sc
     2027-01-05 Young Toddler Room (west): short from 08:00 to 17:00 (9 h)
       08:00-17:00  required 1, on duty 0; 1 child at 1:4, set by Ben (8 months)
 
+    Problems in the records
+      attendance.csv line 3: Young Toddler Room (west) has children, but staff.csv never names it. Check the room's name
+
     Audited 1 day (2027-01-05).
     Found 1 shortage, 9 h in all.
+    Correct the 1 problem in the records and audit again, as the result may change.
     """)
 }
 

@@ -98,14 +98,15 @@ fn Teacher.write(self, name: Str, edit files: Files) {
   })
 }
 
-// Emma and Zoe are always there, so that no room has staff and no children.
+// Emma and Zoe are always there, so that no room has staff and no children. Pat opens both rooms
+// before they come, so that staff.csv names each.
 fn Center.audit(self) -> Audit {
   var files = Files {
     ratios: "from_months,children_per_adult\n0,1\n12,2\n24,3",
     children: "child,born\nEmma,2023-01-01\nZoe,2023-01-01\n",
     attendance: "date,child,room,in,out\n"
       + "2027-01-05,Emma,red,8:00,12:00\n2027-01-05,Zoe,blue,8:00,12:00\n",
-    staff: "date,adult,room,in,out\n",
+    staff: "date,adult,room,in,out\n2027-01-05,Pat,red,6:00,7:00\n2027-01-05,Pat,blue,7:00,8:00\n",
     breaks: "date,adult,start,end\n",
   }
 

@@ -55,6 +55,7 @@ pub spec fn is_left_out(problem: Problem, records: Records, room: Str) -> Bool {
     :birth_date => not is_here_that_day(visits, line, room)
       and not is_newborn_here(visits, records.births, line, room)
     :missing_sheet => true
+    :room_name => false  // It could be this room's name, misspelled.
   }
 }
 
@@ -144,5 +145,6 @@ fn Lines.leave_out(self, problem: Problem) -> Bool {
     :row => not @here_that_day.has(line)
     :birth_date => not @here_that_day.has(line) and not @newborn_here.has(line)
     :missing_sheet => true
+    :room_name => false
   }
 }

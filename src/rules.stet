@@ -59,6 +59,16 @@ pub spec fn flags_stray_breaks(problems: [Problem], day: Day) -> Bool {
   }
 }
 
+pub spec fn is_staffed(records: Records, room: Str) -> Bool {
+  any shift in records.shifts { shift.room.key == room }
+}
+
+// If a child is in a room that staff.csv never names, some problem is about a room's name.
+pub spec fn flags_unstaffed_rooms(problems: [Problem], records: Records) -> Bool {
+  (any problem in problems { problem.subject is :room_name })
+    or (every stay in records.attendance { is_staffed(records, stay.room.key) })
+}
+
 // `shifts` and `breaks` are one adult's.
 pub spec fn is_on_duty(shifts: [Visit], breaks: [Entry], room: Str, at: Second) -> Bool {
   (any shift in shifts { includes(shift.entry, at) and shift.entry.is_certain })

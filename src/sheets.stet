@@ -23,7 +23,7 @@ pub fn RowId.describe(self) -> Text { "{@sheet.file_name()} line {@line}" }
 
 // What a problem is about, which decides the rooms that it bears on. Any subject but `row` may
 // affect many rows, and is flagged on just one of them.
-pub type Subject = row | birth_date | missing_sheet
+pub type Subject = row | birth_date | missing_sheet | room_name
 
 // `line` is none if the problem is with the whole file.
 pub data Problem { sheet: Sheet, line: Size?, message: Text, subject: Subject = :row }

@@ -3,7 +3,7 @@
 import ./fixtures { files_with, utc }
 import ./records { Files }
 import ./report
-import ./sheets { Sheet }
+import ./sheets { Sheet, Subject }
 
 // Rows begin and end only at these times, so nothing changes in the slot from one to the next.
 const mark_texts: List<Text> = ["0:00", "8:00", "8:00:01", "12:00", "24:00"]
@@ -269,10 +269,11 @@ test "records with no problems leave nothing in doubt" (
   world = World { ratios, listings: listed(ages), children: stays, staff, breaks }
   check_against_model(world)
 
-  // A table that tightens with age is itself a problem.
+  // A table that tightens with age is itself a problem, and so is a room that never has an adult.
   var sound = copy world
   sound.ratios.sort()
-  expect Audit.of(sound.records(), utc()).problems.is_empty()
+  expect Audit.of(sound.records(), utc()).problems.map(problem => problem.subject)
+    == List.filled(if adults == 0 { 2 } else { 0 }, Subject.room_name)
   check_against_model(sound)
 }
 
