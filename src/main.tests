@@ -1092,3 +1092,19 @@ test "a misspelled room doesn't leave the real one all clear" with scenarios {
     Correct the 1 problem in the records and audit again, as the result may change.
     """)
 }
+
+const ava_in_infants = "2027-01-05,Ava,Infants,08:00,17:00"
+
+test "a noon arrival typed as 12:00 AM doesn't cover the morning" with scenarios {
+  expect_report(two_rooms(ava_in_infants, "2027-01-05,Jo,Infants,12:00 AM,5:00 PM"), 1, """
+    2027-01-05 Infants: short from 08:00 to 17:00 (9 h)
+      08:00-17:00  required 1, on duty 0; 1 child at 1:4, set by Ava (7 months)
+
+    Problems in the records
+      staff.csv line 2: "in" is 12:00 AM, which could be meant for midday, so it needs PM or the 24-hour clock. Jo isn't counted by this row, or in any other room, on 2027-01-05 from 00:00 to 17:00
+
+    Audited 1 day (2027-01-05).
+    Found 1 shortage, 9 h in all.
+    Correct the 1 problem in the records and audit again, as the result may change.
+    """)
+}
