@@ -121,3 +121,21 @@ test "a time that needs AM or PM is told so, even on a night when the clocks cha
   expect read_in_new_york(day, each("1:30", "1:30 EDT", "2:30", "1:30 P.M.")) fails :needs_am_or_pm
   expect read_in_new_york(day, each("1:60", "1:5", "1:00:00.5")) fails :malformed
 }
+
+// People aren't sure which half of the day 12 is in.
+test "no time from 12:00 to 12:59:59 is read as night, whichever half it's given" {
+  (gap, zone_name) = (each("", " "), each("", " EST"))
+  half = each("", "AM", "am", "PM", "pm")
+  (clock, day) = (clock_in("America/New_York"), date("2027-01-05"))
+  for past in 0..3600 {
+    seconds = if past % 60 == 0 { "" } else { ":{(past % 60).zero_pad(2)}" }
+    text = "12:{(past / 60).zero_pad(2)}{seconds}{gap}{half}{zone_name}"
+    at = clock.read(day, text) catch reason {
+      expect half.upper_ascii() == "AM"
+      expect reason.message == "could be meant for midday, so it needs PM or the 24-hour clock"
+      continue
+    }
+
+    expect at == 12 * 3600 + past
+  }
+}
