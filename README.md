@@ -41,6 +41,8 @@ any other heading go unread,** as with `lunch start` or `second in`.
 - Write dates as `2027-01-31`, and times as `16:30`, `16:30:15` or `4:30 PM`.
 - A time from `1:00` to `5:59:59` could be morning or afternoon, so it's unreadable unless it has AM or
   PM, or a two-digit hour as in `01:00`. **With no PM, 6:00 to 11:59 are in the morning.**
+- A time from `12:00 AM` to `12:59:59 AM` could be meant for midday, so it's unreadable. For the night,
+  write `00:30` or `0:30`. `12:30` is midday.
 - Someone is there from the `in` time, and gone at the `out` time.
 - Each person needs a name of their own. Capitals and the style of an apostrophe or a hyphen don't
   matter, but any other difference makes another person, as with Jose and José.

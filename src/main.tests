@@ -1108,3 +1108,11 @@ test "a noon arrival typed as 12:00 AM doesn't cover the morning" with scenarios
     Correct the 1 problem in the records and audit again, as the result may change.
     """)
 }
+
+test "a lunch break typed with AM lasts all day" with scenarios {
+  with_center(infants_with(jo_and_sam, "2027-01-05,Sam,12:00 AM,12:30 AM"), () => {
+    result = run_command("center")
+    expect result.exit_code == 1
+      and result.stdout.contains("Sam counts as on a break on 2027-01-05 from 00:00 to 24:00")
+  })
+}

@@ -100,6 +100,7 @@ test "a doubtful row covers all of the day that it could mean" {
     (",", 0, 24),
     ("08:00,04:00", 0, 24),
     ("08:00,4:00", 8, 24),
+    ("08:00,12:00 AM", 8, 24),
   )
 
   records = Records.read(files_with(attendance: "2027-01-05,Ava,Red,{times}"), utc())

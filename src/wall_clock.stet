@@ -11,6 +11,7 @@ pub data WallClock { zone: Zone }
 pub table TimeError | message: Str {
   malformed         | "isn't a time such as 07:45, 16:30:15 or 4:30 PM"
   needs_am_or_pm    | "could be morning or afternoon, so it needs AM or PM"
+  may_be_midday     | "could be meant for midday, so it needs PM or the 24-hour clock"
   skipped           | "was skipped when the clocks went forward"
   repeated          | "came twice when the clocks went back, so it needs a zone, as in 01:30 EST"
   after_midnight    | "came after the next day had begun, as the clocks went back past midnight"
@@ -72,6 +73,9 @@ fn parse(text: Str) -> (time.TimeOfDay, Text?) {
 
   // 1:00 is often written for the afternoon, where 01:00 isn't.
   if hour_digits.size == 1 and 1 <= hour <= 5 and not has_am_or_pm { fail TimeError.needs_am_or_pm }
+
+  // 12:00 AM is often written for noon, where 00:00 isn't.
+  if has_am_or_pm and hour == 0 { fail TimeError.may_be_midday }
   (time_of_day, abbreviation)
 }
 

@@ -17,7 +17,9 @@ test "times on the 24-hour and the 12-hour clock" {
     ("16:30:15", 59_415),
     ("4:30:15 PM", 59_415),
     ("4:30pm", 59_400),
-    ("12:00 AM", 0),
+    ("00:30", 1800),
+    ("0:30", 1800),
+    ("12:30", 45_000),
     ("12:00 PM", 43_200),
     ("07:45 EST", 27_900),
     ("24:00", 86_400),
@@ -69,7 +71,7 @@ test "in every zone, a row from 00:00 begins just as the day before's 24:00 ends
   clock = clock_in(each(tzdata.names()))
   for offset in 0..366 {
     day = date("2026-01-01").plus_days(offset) else panic("that's a date")
-    for text in ["00:00", "12:00:00 AM"] {
+    for text in ["00:00", "0:00:00"] {
       at = clock.read(day, text) catch reason {
         // Like any time that came twice, it then needs its zone.
         expect reason is :repeated and clock.day_end(day) > 24h.seconds()
@@ -103,7 +105,7 @@ test "a time from 06:00 to 17:59 with no AM or PM is read as it was meant, or el
   }
 }
 
-test "any time is read as it was meant, if it has a two-digit hour, or AM or PM" {
+test "any time but 12 AM is read as it was meant, if it has a two-digit hour, or AM or PM" {
   (clock, day) = (clock_in("America/New_York"), date("2027-01-05"))
   (seconds, zone_name) = (each("", ":00"), each("", " EST"))
   for minutes in 0..24 * 60 {
@@ -111,7 +113,11 @@ test "any time is read as it was meant, if it has a two-digit hour, or AM or PM"
     on_dial = "{(hour + 11) % 12 + 1}:{rest}"
     half = if hour < 12 { "AM" } else { "PM" }
     for text in ["{hour.zero_pad(2)}:{rest}", "{on_dial} {half}", "{on_dial}{half.lower_ascii()}"] {
-      expect clock.read(day, "{text}{zone_name}") == minutes * 60
+      if hour == 0 and text.starts_with("12") {
+        expect clock.read(day, "{text}{zone_name}") fails :may_be_midday
+      } else {
+        expect clock.read(day, "{text}{zone_name}") == minutes * 60
+      }
     }
   }
 }
