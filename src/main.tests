@@ -1116,3 +1116,47 @@ test "a lunch break typed with AM lasts all day" with scenarios {
       and result.stdout.contains("Sam counts as on a break on 2027-01-05 from 00:00 to 24:00")
   })
 }
+
+fn expect_joined_rows(files: Files, place: Str) {
+  with_center(files, () => {
+    expect run_command("center") == CommandResult {
+      exit_code: 2,
+      stderr: "{place}: a quote mark here joins the next row to this one\n"
+        + "ratio-audit: nothing was audited. Correct the above and try again\n",
+    }
+  })
+}
+
+test "ditto marks can't hide a ratio" with scenarios {
+  names = ["Ava", "Ben", "Cy", "Dee", "Eli", "Flo", "Gus"]
+  files = Files {
+    ..files_with(
+      names.map(name => "2027-01-05,{name},Preschool,08:00,17:00").join("\n"),
+      "2027-01-05,Jo,Preschool,08:00,17:00",
+    ),
+    ratios: "from_months,children_per_adult,notes\n0,4,State code\n18,6,\"\n36,10,\"\n",
+    children: "child,born\n" + names.map(name => "{name},2023-06-01").join("\n"),
+  }
+
+  expect_joined_rows(files, "ratios.csv line 3")
+}
+
+test "ditto marks can't hide a birth date" with scenarios {
+  children = "child,born,notes\nAva,2025-01-01,\"\nAva,2026-06-01,\"\n"
+  expect_joined_rows(
+    Files { ..two_rooms(ava_in_infants, jo_all_day), children },
+    "children.csv line 2",
+  )
+}
+
+test "ditto marks can't hide a break, from the headings or by its date" with scenarios {
+  (breaks, line) = each(
+    ("date,adult,start,end,\"\n2027-01-05,Jo,12:00,12:30,\"\n", 1),
+    ("date,adult,start,end,notes\n2027-01-05,Jo,7:15,7:30,\"\n1/5/2027,Jo,12:00,12:30,\"\n", 2),
+  )
+
+  expect_joined_rows(
+    Files { ..two_rooms(ava_in_infants, jo_all_day), breaks },
+    "breaks.csv line {line}",
+  )
+}
