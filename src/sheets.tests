@@ -85,6 +85,34 @@ test "every row that was typed is read, or else the file is refused" {
   }
 }
 
+// Returns the headings and three rows, with one more column on each side.
+fn grid_of(sheet: Sheet) -> List<List<Text>> {
+  headings: List<Text> = "by,{sheet.columns},note".split(',').map(column => copy column)
+  List.filled_by(4, row => if row == 0 { headings } else { List.filled(headings.size, "x") })
+}
+
+test "ditto marks in any cells of two rows are refused at the first, in every file" {
+  sheet = each(Sheet.all)
+  (spaces, line_end) = (each("", "  ", "\t\u{a0}\u{200b}"), each("\n", "\r\n"))
+  plain = grid_of(sheet)
+  width = plain[0].size
+  for second in width..plain.size * width {
+    for first in 0..second - second % width {
+      var grid = copy plain
+      grid[first / width][first % width] = "\"{spaces}"
+      grid[second / width][second % width] = "\""
+      problems = sheet.each_row(grid.map(row => row.join(",")).join(line_end), _ => {})
+      expect problems.map(problem => (Int(problem.line else 0), problem.message))
+        == [(first / width + 1, "a quote mark here joins the next row to this one")]
+    }
+  }
+}
+
+test "so are those that join blank rows, or lines that end in a lone CR" {
+  text = each("child,born\n\"\n\"\nAva,x", "\"\n\"\nchild,born", "child,born,\"\rAva,x,\"")
+  expect rows_read(:children, text) is none
+}
+
 test "a spreadsheet's note of several lines is no reason to refuse a file" {
   note =
     each("late\nagain", "a, b, c, d, e, f\ng, h, i, j, k, l", "Ill since\n2027-01-04, with a cold")
