@@ -30,6 +30,11 @@ Each stay or break needs a row of its own. If one of a file's time headings come
 it, such as `start 2`, `In2` or `out (2)`, the audit stops, even if those cells are blank. **Times under
 any other heading go unread,** as with `lunch start` or `second in`.
 
+Two ditto marks (`"`) would make one cell of the rows between them. So in all five files, headings
+included, the audit stops when a quoted cell runs over several lines and its opening quote stands alone,
+with nothing but spaces before the next comma or the line's end. Other notes of several lines are read,
+unless the lines look like whole rows with dates. **Other stray quotes may go unnoticed,** and hide a row.
+
 | File | Headings | A row for each |
 |-|-|-|
 | ratios.csv | `from_months,children_per_adult` | age at which the ratio changes, in whole numbers. One must be 0 |

@@ -55,7 +55,7 @@ pub fn Sheet.each_row(self, text: Str, handle: fn(Row) fails Problem) -> List<Pr
   var problems = List<Problem>()
   {
     var reader = csv.reader(text, ',')
-    headings: List<Text> = if next_filled_row(edit reader) {
+    headings: List<Text> = if @next_filled_row(edit reader) {
       reader.row.map(cell => as_seen(cell))
     } else {
       []
@@ -67,15 +67,12 @@ pub fn Sheet.each_row(self, text: Str, handle: fn(Row) fails Problem) -> List<Pr
     }
 
     positions = @find_columns(headings.map(heading => heading.lower_ascii()))
-    while next_filled_row(edit reader) {
+    while @next_filled_row(edit reader) {
       if reader.row.size != headings.size {
         fail csv.ParseError { line: reader.line, kind: :wrong_cell_count }
       }
 
-      if @has_joined_rows(reader.row) {
-        message = "a quote mark here joins the next row to this one"
-        fail Problem { sheet: self, line: reader.line, message }
-      }
+      if @joins_dated_rows(reader.row) { fail @joined_rows(reader.line) }
 
       cells = positions.map(position => as_seen(reader.row[position]))
       handle(Row { sheet: self, line: reader.line, cells }) catch problem { problems.push(problem) }
@@ -94,9 +91,14 @@ pub fn Sheet.each_row(self, text: Str, handle: fn(Row) fails Problem) -> List<Pr
   problems
 }
 
-// Returns false if only blank rows were left.
-fn next_filled_row(edit reader: csv.Reader) -> Bool {
+fn Sheet.joined_rows(self, line: Size) -> Problem {
+  Problem { sheet: self, line, message: "a quote mark here joins the next row to this one" }
+}
+
+// Returns false if only blank rows were left. Fails at any row that ditto marks have joined.
+fn Sheet.next_filled_row(self, edit reader: csv.Reader) -> Bool {
   while reader.next() {
+    if reader.row.any(cell => runs_on_from_ditto(cell)) { fail @joined_rows(reader.line) }
     if reader.row.any(cell => not as_seen(cell).is_empty()) { return true }
   }
 
@@ -135,9 +137,17 @@ fn is_numbering(characters: [Char]) -> Bool {
   })
 }
 
-// Two stray quotes, such as ditto marks, make one cell of the rows between them. A real note may
-// have several lines too, but they don't each have a date and a whole row's commas.
-fn Sheet.has_joined_rows(self, cells: [Text]) -> Bool {
+// Two ditto marks make one quoted cell of the lines between them. Its opening quote stands alone,
+// where a real note's has words after it.
+fn runs_on_from_ditto(cell: Str) -> Bool {
+  cell.find_in(line_ends) is some(end) and as_seen(cell[..end].cut(',').0).is_empty()
+}
+
+const line_ends = ascii_set("\r\n")
+
+// Other stray quotes can join rows too. A real note may have several lines, but they don't each
+// have a date and a whole row's commas.
+fn Sheet.joins_dated_rows(self, cells: [Text]) -> Bool {
   if not (cells.any(cell => cell.has('\n')) and @columns.split(',').has("date")) { return false }
 
   dated_rows = cells.join(",").lines().count(line => {

@@ -120,6 +120,13 @@ test "a spreadsheet's note of several lines is no reason to refuse a file" {
   expect rows_read(sheet, with_notes(sheet, each(0..=5), ["\"{note}\"", ""])) == 2
 }
 
+test "nor is a note of one line, or one whose opening quote has anything after it" {
+  note = each("", " ", ", late", " late\n", "late,\r\n\r\n,", "\"\"\nagain", ".\n")
+  sheet = each(Sheet.all)
+  expect rows_read(sheet, with_notes(sheet, 0, ["\"{note}\"", ""])) == 2
+  expect rows_read(sheet, with_notes(sheet, 0, ["", ""]).replace("note", "\"{note}\"")) == 2
+}
+
 table Filler | text: Str {
   nothing    | ""
   space      | " "
