@@ -1160,3 +1160,21 @@ test "ditto marks can't hide a break, from the headings or by its date" with sce
     "breaks.csv line {line}",
   )
 }
+
+test "a.m. and p.m. are read, and so is a note of several lines" with scenarios {
+  files = Files {
+    ..two_rooms(
+      "2027-01-05,Ava,Infants,8:00 a.m.,5:00 P.M",
+      "2027-01-05,Jo,Infants,8:00 A.M.,4:30 p.m.",
+    ),
+    children: "child,born,notes\nAva,2026-06-01,\"Allergies:\nnuts, eggs, milk\"\n",
+  }
+
+  expect_report(files, 1, """
+    2027-01-05 Infants: short from 16:30 to 17:00 (30 min)
+      16:30-17:00  required 1, on duty 0; 1 child at 1:4, set by Ava (7 months)
+
+    Audited 1 day (2027-01-05).
+    Found 1 shortage, 30 min in all.
+    """)
+}
