@@ -145,3 +145,23 @@ test "no time from 12:00 to 12:59:59 is read as night, whichever half it's given
     expect at == 12 * 3600 + past
   }
 }
+
+fn outcome(clock: WallClock, day: time.Date, text: Str) -> Text {
+  at = clock.read(day, text) catch reason { return reason.name }
+  "{at}"
+}
+
+test "a time with a.m. or p.m. is read or refused just as with AM or PM" {
+  clock = clock_in("America/New_York")
+  day = date(each("2027-01-05", "2027-03-14", "2026-11-01"))
+  letter = each("a", "A", "p", "P")
+  (dotted, plain) = ("{letter}.{each("m", "M", "m.", "M.")}", "{letter.upper_ascii()}M")
+  for hour in 0..=13 {
+    for digits in ["{hour}:30", "{hour}:30 ", "{hour.zero_pad(2)}:59:59 ", "{hour}:60 "] {
+      for zone_name in ["", " EST", " edt"] {
+        expect outcome(clock, day, "{digits}{dotted}{zone_name}")
+          == outcome(clock, day, "{digits}{plain}{zone_name}")
+      }
+    }
+  }
+}
