@@ -43,7 +43,8 @@ unless the lines look like whole rows with dates. **Other stray quotes may go un
 | staff.csv | `date,adult,room,in,out` | stay of an adult in a room |
 | breaks.csv | `date,adult,start,end` | break |
 
-- Write dates as `2027-01-31`, and times as `16:30`, `16:30:15` or `4:30 PM`.
+- Write dates as `2027-01-31`, and times as `16:30`, `16:30:15` or `4:30 PM`. `a.m.` and `p.m.` are AM
+  and PM, in any capitals, with or without the last dot.
 - A time from `1:00` to `5:59:59` could be morning or afternoon, so it's unreadable unless it has AM or
   PM, or a two-digit hour as in `01:00`. **With no PM, 6:00 to 11:59 are in the morning.**
 - A time from `12:00 AM` to `12:59:59 AM` could be meant for midday, so it's unreadable. For the night,

@@ -58,10 +58,10 @@ fn parse(text: Str) -> (time.TimeOfDay, Text?) {
   (hour_digits, some(rest)) = text[..digits_end].cut(':') else fail TimeError.malformed
   var hour = hour_digits.to_int() else fail TimeError.malformed
   var words = text[digits_end..].words().list()
-  has_am_or_pm = words.first() is some("AM" | "PM")
+  has_am_or_pm = words.first() is some("AM" | "A.M" | "A.M." | "PM" | "P.M" | "P.M.")
   if has_am_or_pm {
     if not (1 <= hour <= 12) { fail TimeError.malformed }
-    hour = hour % 12 + if words.remove(0) == "PM" { 12 } else { 0 }
+    hour = hour % 12 + if words.remove(0).starts_with("P") { 12 } else { 0 }
   }
 
   time_of_day = time.TimeOfDay.parse("{hour.zero_pad(2)}:{rest}") else fail TimeError.malformed

@@ -124,7 +124,7 @@ test "any time but 12 AM is read as it was meant, if it has a two-digit hour, or
 
 test "a time that needs AM or PM is told so, even on a night when the clocks change" {
   day = each("2027-03-14", "2026-11-01")
-  expect read_in_new_york(day, each("1:30", "1:30 EDT", "2:30", "1:30 P.M.")) fails :needs_am_or_pm
+  expect read_in_new_york(day, each("1:30", "1:30 EDT", "2:30")) fails :needs_am_or_pm
   expect read_in_new_york(day, each("1:60", "1:5", "1:00:00.5")) fails :malformed
 }
 
