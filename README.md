@@ -94,9 +94,12 @@ only the rows that are there, on their own dates. The audit doesn't guess at:
 
 **These aren't flagged, and can get an all-clear,** because the records could be right:
 - a stay that ends at `24:00`, with no row from `00:00` the next day
-- an evening time from 6:00 to 11:59 with no PM
+- an evening time from 6:00 to 11:59 with no PM, or `01:00` typed for 1 PM
 - a misplaced break that falls between two of its adult's shifts, since some staff sign out for breaks
 - one adult under two spellings, such as Jose and José, who can then cover two rooms
+- a child's name or `none` given as an adult
+- a ratio table in years, which are taken as months
+- records in any other file of the folder, such as `breaks (1).csv`, which go unread
 
 A missing file, broken CSV, a needed heading that's missing or repeated, a numbered time heading, an
 unusable ratio table, or a row with no date, name or room stops the audit, and what to correct is listed.

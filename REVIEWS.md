@@ -1,4 +1,6 @@
 # Reviews
+Each is of the program as it was then. Since mended: the first review's gaps 1 to 3, and the second's
+`12:00 AM`, gap 6 and `P.M.`. The owner chose to leave the other gaps as they are.
 
 ## 2027-01-06, at ba50115 (with `--triage` and `--room`)
 **No bug found.**
