@@ -39,8 +39,14 @@ expect_total "Found 24,000 shortages, 12000 h in all."
 expect_total "Of that: 12000 h confirmed, none in doubt." --triage
 expect_total "Of that: 600 h confirmed, none in doubt." --triage --room "Room 1"
 
-# One room, where 3,000 children arrive and leave a second apart.
+# The same years, with a problem to leave out on each row of the other rooms' children.
+sed '/,room 1,/!s/,16:.*/,/' attendance.csv > blanked
+mv blanked attendance.csv
+expect_total "Left out 364,800 problems in other rooms." --room "Room 1"
+
+# One room, where 3,000 children arrive and leave a second apart, after its only adult has gone.
 start_files
+echo 2027-01-05,Jo,hall,7:00,8:00 >> staff.csv
 awk 'BEGIN {
   for (c = 0; c < 3000; c++) {
     print "child " c ",2026-06-01" >> "children.csv"
