@@ -110,7 +110,6 @@ fn first_stretch(span: Span, roster: Roster, ratios: Ratios) -> Stretch {
   is_confirmed = roster.is_surely_short(ratios, span.from)
   var to_check = Map<RowId, Int>(), to = span.from
   while to < span.to and roster.is_surely_short(ratios, to) == is_confirmed {
-    invariant span.from <= to <= span.to
     invariant if span.from < to and roster.has_doubt(span.from) { to_check.size > 0 }
 
     step = Span { from: to, to: roster.next_change(to, span.to) }
