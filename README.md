@@ -216,8 +216,8 @@ states the rules, and src/harms.stet what must never happen.
 
 **Proved of `--room`, once the room is found.**
 - All of that room's shortages are kept unchanged, and no other room's is.
-- Just the problems that "Reporting on one room" says are left out, and they're counted. So none is left
-  out that's on a row of someone who is in the room that day, except another room's missing sheet.
+- A problem is left out just where "Reporting on one room" says, and is then counted. So none is left out
+  that's on a row of someone who is in the room that day, except another room's missing sheet.
 - The exit code is 1 just if the room has a shortage. It's 0 just if it has none, and every problem is one
   that's left out.
 
@@ -239,7 +239,7 @@ states the rules, and src/harms.stet what must never happen.
   nothing in doubt, that a shortage is cut only where its verdict changes, which rows are to be checked,
   and the totals. The tests compare the stretches with a model that settles the doubts in every way.
 - With `--room`: finding the room by its name, its spelling, the refusals, and that each problem has the
-  line of its own row, and is marked rightly as about a birth date or a missing sheet.
+  line of its own row, and is marked rightly as about a birth date, a missing sheet or a room's name.
 - That the order of the rows never changes the exit code, with or without `--room`.
 
 The tests also compare the audit of generated files with a plain model, to the second, including on the
