@@ -45,8 +45,9 @@ None.
 - Rows whose cells are all blank are skipped.
 - A quoted cell may have several lines. But in attendance.csv, staff.csv or breaks.csv, if two of a
   row's lines each have a date and a whole row's commas, stray quotes have joined them: that's broken CSV.
-- After a ditto mark, any space or invisible character is a space, and a lone CR ends a line. Marks that
-  join rows are reported as such even if the result is blank, or has the wrong number of cells.
+- After a ditto mark, any space or invisible character is a space. So is a lone CR, unless nothing else
+  parts the file's lines. Marks that join rows are reported as such even if the result is blank, or has
+  the wrong number of cells.
 - In a numbered time heading, a digit of any script is a digit, and a symbol such as `+` is punctuation.
 - With `--triage`, someone with a trusted stay in one room and a doubtful stay in another may be in
   either, wherever both could cover the moment. So may a repeated name with stays in two rooms at once.

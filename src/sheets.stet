@@ -52,10 +52,12 @@ pub fn Row.problem(self, message: Str) -> Problem {
 // Passes each row that isn't blank to `handle`. Returns the problems that `handle` failed with, and
 // any that leave part of the file unread.
 pub fn Sheet.each_row(self, text: Str, handle: fn(Row) fails Problem) -> List<Problem> {
+  // A lone CR in a cell is a space, unless nothing else parts the file's lines.
+  line_end: Ascii = if text.trim().has('\n') { '\n' } else { '\r' }
   var problems = List<Problem>()
   {
     var reader = csv.reader(text, ',')
-    headings: List<Text> = if @next_filled_row(edit reader) {
+    headings: List<Text> = if @next_filled_row(edit reader, line_end) {
       reader.row.map(cell => as_seen(cell))
     } else {
       []
@@ -67,7 +69,7 @@ pub fn Sheet.each_row(self, text: Str, handle: fn(Row) fails Problem) -> List<Pr
     }
 
     positions = @find_columns(headings.map(heading => heading.lower_ascii()))
-    while @next_filled_row(edit reader) {
+    while @next_filled_row(edit reader, line_end) {
       if reader.row.size != headings.size {
         fail csv.ParseError { line: reader.line, kind: :wrong_cell_count }
       }
@@ -96,9 +98,9 @@ fn Sheet.joined_rows(self, line: Size) -> Problem {
 }
 
 // Returns false if only blank rows were left. Fails at any row that ditto marks have joined.
-fn Sheet.next_filled_row(self, edit reader: csv.Reader) -> Bool {
+fn Sheet.next_filled_row(self, edit reader: csv.Reader, line_end: Ascii) -> Bool {
   while reader.next() {
-    if reader.row.any(cell => runs_on_from_ditto(cell)) { fail @joined_rows(reader.line) }
+    if reader.row.any(cell => runs_on_from_ditto(cell, line_end)) { fail @joined_rows(reader.line) }
     if reader.row.any(cell => not as_seen(cell).is_empty()) { return true }
   }
 
@@ -139,11 +141,9 @@ fn is_numbering(characters: [Char]) -> Bool {
 
 // Two ditto marks make one quoted cell of the lines between them. Its opening quote stands alone,
 // where a real note's has words after it.
-fn runs_on_from_ditto(cell: Str) -> Bool {
-  cell.find_in(line_ends) is some(end) and as_seen(cell[..end].cut(',').0).is_empty()
+fn runs_on_from_ditto(cell: Str, line_end: Ascii) -> Bool {
+  cell.cut(line_end) is (first_line, some(_)) and as_seen(first_line.cut(',').0).is_empty()
 }
-
-const line_ends = ascii_set("\r\n")
 
 // Other stray quotes can join rows too. A real note may have several lines, but they don't each
 // have a date and a whole row's commas.

@@ -25,6 +25,10 @@ test "a line break in a cell is a space, and counts as a line" {
   expect read_children("child,born\n\"Ava\nLee\",x\nBen,y") == ["2 Ava Lee x", "4 Ben y"]
 }
 
+test "a lone CR in a cell is only a space, even just after the opening quote" {
+  expect read_children("child,born\n\"\rxJo\",x\nBen,y") == ["2 xJo x", "3 Ben y"]
+}
+
 test "a row that's refused doesn't stop the others" {
   expect read_children("child,born\n?,\nAva,x\n?,")
     == ["3 Ava x", "children.csv line 2: who?", "children.csv line 4: who?"]

@@ -74,10 +74,7 @@ test "any kind of space is a space, and extra ones don't matter" {
   // A line break moves the later rows down, so sheets.tests has that case.
   space = each(spaces.filter(character => character != '\n'))
   expect_same_report(cell => cell.replace(" ", "{space}"))
-
-  // A line's end just after the opening quote would make that a ditto mark.
-  lead = if space == '\r' { ' ' } else { space }
-  expect_same_report(cell => "{lead}{cell.replace(" ", " {space}")}{space}")
+  expect_same_report(cell => "{space}{cell.replace(" ", " {space}")}{space}")
 }
 
 test "no invisible character matters, anywhere in any cell" (choice: Size, place: Size) {
