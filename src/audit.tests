@@ -1,7 +1,7 @@
 // Compares the audit with a model that looks at each part of a day in turn, straight from the rows.
 
 import tzdata
-import ./records { Files }
+import ./fixtures { Rows }
 import ./report
 import ./sheets { Sheet }
 
@@ -34,7 +34,7 @@ type World {
   breaks: List<ModelRow> = [],
 }
 
-const ratio_table = "from_months,children_per_adult\n0,1\n12,2\n24,3"
+const ratio_table = "0,1\n12,2\n24,3"
 
 // Child 0 has no birth date, and child 1 turns one on the second day. They're in order of age.
 // Two children are named P3, one of whom is the oldest of all.
@@ -43,7 +43,7 @@ fn Season.births(self) -> Text {
     "P{child},{@day(true).plus_months(-months) else panic("that's a date")}"
   })
 
-  "child,born\n{lines.join("\n")}"
+  lines.join("\n")
 }
 
 table model_ratio(child: Person, is_second_day: Bool) -> Int {
@@ -71,24 +71,25 @@ fn mark_text(mark: Mark?) -> Str {
   if mark is some(known) { mark_texts[known] } else { "" }
 }
 
-fn Season.sheet_text(self, headings: Str, rows: [ModelRow]) -> Text {
+fn Season.sheet_text(self, rows: [ModelRow]) -> Text {
   lines = rows.map(row => {
     "{@day(row.is_second_day)},P{row.person},{row.room.name},"
       + "{mark_text(row.start)},{mark_text(row.end)}"
   })
 
-  "{headings}\n{lines.join("\n")}"
+  lines.join("\n")
 }
 
 fn World.records(self) -> Records {
-  files = Files {
+  var files = Rows {
     ratios: ratio_table,
     children: @season.births(),
-    attendance: @season.sheet_text("date,child,room,in,out", @children),
-    staff: @season.sheet_text("date,adult,room,in,out", @staff),
-    breaks: @season.sheet_text("date,adult,unused,start,end", @breaks),
-  }
+    attendance: @season.sheet_text(@children),
+    staff: @season.sheet_text(@staff),
+  }.files()
 
+  // The model's breaks have a room, which goes in a column that the audit ignores.
+  files.breaks = "date,adult,unused,start,end\n{@season.sheet_text(@breaks)}"
   Records.read(files, @season.clock())
 }
 

@@ -1,8 +1,8 @@
 import ./days { split_into_days }
-import ./fixtures { files_with, utc }
+import ./fixtures { Rows, utc }
 
 fn found(attendance: Str, staff: Str = "", breaks: Str = "") -> List<Text> {
-  records = Records.read(files_with(attendance, staff, breaks), utc())
+  records = Rows { attendance, staff, breaks }.records()
   find_all(records, split_into_days(records), utc()).map(problem => problem.describe())
 }
 

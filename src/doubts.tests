@@ -1,6 +1,6 @@
 import ./days { split_into_days }
-import ./fixtures { files_with, utc }
-import ./records { Files, Records }
+import ./fixtures { Rows }
+import ./records { Records }
 
 const noon = 12 * 3600
 
@@ -11,15 +11,14 @@ fn records_with(
   breaks: Str = "",
   bands: Str = "0,2\n12,4",
 ) -> Records {
-  files = Files {
-    ..files_with(dated(attendance), dated(staff), dated(breaks)),
-    ratios: "from_months,children_per_adult\n{bands}",
-    children: "child,born\nAva,2026-06-01\nBlank,\nUnborn,2027-01-06\nTwice,2026-05-01\n"
-      + "Twice,2026-06-01\n"
+  Rows {
+    ratios: bands,
+    children: "Ava,2026-06-01\nBlank,\nUnborn,2027-01-06\nTwice,2026-05-01\nTwice,2026-06-01\n"
       + ["Ben", "Cy", "Dee", "Eli", "Fay"].map(name => "{name},2024-10-01\n").join(""),
-  }
-
-  Records.read(files, utc())
+    attendance: dated(attendance),
+    staff: dated(staff),
+    breaks: dated(breaks),
+  }.records()
 }
 
 fn dated(rows: Str) -> Text {

@@ -1,5 +1,5 @@
 import server/scenarios { CommandResult, run_command, write_file }
-import ./fixtures { files_with }
+import ./fixtures { Rows }
 
 fn with_center(files: Files, scene: fn()) {
   scenarios.run(main, autostart: false, () => {
@@ -22,7 +22,7 @@ const ava_all_day = "2027-01-05,Ava,Red,08:00,16:00"
 
 test "a handoff at one instant is all clear" with scenarios {
   staff = "2027-01-05,Maria,Red,08:00,12:00\n2027-01-05,Jon,Red,12:00,16:00"
-  expect_report(files_with(ava_all_day, staff), 0, """
+  expect_report(Rows { attendance: ava_all_day, staff }.files(), 0, """
     Audited 1 day (2027-01-05).
     No room was ever short of adults.
     """)
@@ -30,7 +30,7 @@ test "a handoff at one instant is all clear" with scenarios {
 
 test "a gap of one second is reported" with scenarios {
   staff = "2027-01-05,Maria,Red,08:00,12:00\n2027-01-05,Jon,Red,12:00:01,16:00"
-  expect_report(files_with(ava_all_day, staff), 1, """
+  expect_report(Rows { attendance: ava_all_day, staff }.files(), 1, """
     2027-01-05 Red: short from 12:00 to 12:00:01 (1 s)
       12:00-12:00:01  required 1, on duty 0; 1 child at 1:2, set by Ava (7 months)
 
@@ -40,13 +40,17 @@ test "a gap of one second is reported" with scenarios {
 }
 
 test "a shortage has a line for each change in its figures" with scenarios {
-  files = files_with(
-    "2027-01-05,Ben,Red,8:00,16:00\n2027-01-05,Cy,Red,8:00,16:00\n2027-01-05,Ava,Red,9:00,10:15",
-    "2027-01-05,Maria,Red,8:00,16:00",
-    "2027-01-05,Maria,10:00,10:30",
-  )
+  rows = Rows {
+    attendance: """
+      2027-01-05,Ben,Red,8:00,16:00
+      2027-01-05,Cy,Red,8:00,16:00
+      2027-01-05,Ava,Red,9:00,10:15
+      """,
+    staff: "2027-01-05,Maria,Red,8:00,16:00",
+    breaks: "2027-01-05,Maria,10:00,10:30",
+  }
 
-  expect_report(files, 1, """
+  expect_report(rows.files(), 1, """
     2027-01-05 Red: short from 09:00 to 10:30 (1 h 30 min)
       09:00-10:00  required 2, on duty 1 (Maria); 3 children at 1:2, set by Ava (7 months)
       10:00-10:15  required 2, on duty 0; 3 children at 1:2, set by Ava (7 months)
@@ -60,7 +64,7 @@ test "a shortage has a line for each change in its figures" with scenarios {
 test "a problem in the records is never all clear, and can't hold a terminal escape"
     with scenarios {
   staff = "2027-01-05,Maria,Red,08:00,16:00\n2027-01-05,Jon,Red,08:00,\u{1b}c"
-  with_center(files_with(ava_all_day, staff), () => {
+  with_center(Rows { attendance: ava_all_day, staff }.files(), () => {
     result = run_command("center")
     expect result.exit_code == 3
     expect result.stdout.starts_with("Problems in the records\n  staff.csv line 3: \"out\" is c,")
@@ -82,7 +86,7 @@ test "every shortage and problem of several days and rooms is printed, in order"
     2027-01-05,Al,Blue,8:00,23:59:59
     """
 
-  expect_report(files_with(attendance, staff), 1, """
+  expect_report(Rows { attendance, staff }.files(), 1, """
     2027-01-05 Blue: short from 23:59:59 to 24:00 (1 s)
       23:59:59-24:00  required 1, on duty 0; 1 child at 1:4, set by Ben (27 months)
 
@@ -109,17 +113,14 @@ test "every shortage and problem of several days and rooms is printed, in order"
 
 test "two children with one name both count" with scenarios {
   names = ["Ava", "Bo", "Cy", "Emma", "Emma"]
-  files = Files {
-    ..files_with(
-      names.map(name => "2027-01-05,{name},Red,8:00,16:00").join("\n"),
-      "2027-01-05,Maria,Red,8:00,16:00",
-    ),
-    ratios: "from_months,children_per_adult\n0,4",
-    children: "child,born\nAva,2026-06-01\nBo,2026-06-02\nCy,2026-06-03\n"
-      + "Emma,2026-06-04\nEmma,2026-08-01",
+  rows = Rows {
+    ratios: "0,4",
+    children: "Ava,2026-06-01\nBo,2026-06-02\nCy,2026-06-03\nEmma,2026-06-04\nEmma,2026-08-01",
+    attendance: names.map(name => "2027-01-05,{name},Red,8:00,16:00").join("\n"),
+    staff: "2027-01-05,Maria,Red,8:00,16:00",
   }
 
-  expect_report(files, 1, """
+  expect_report(rows.files(), 1, """
     2027-01-05 Red: short from 08:00 to 16:00 (8 h)
       08:00-16:00  required 2, on duty 1 (Maria); 5 children at 1:4, set by Emma (5 months)
 
@@ -137,7 +138,7 @@ const ava_and_ben_apart = "{ava_all_day}\n2027-01-05,Ben,Blue,08:00,16:00"
 
 test "an invisible character doesn't let one adult cover two rooms" with scenarios {
   staff = "2027-01-05,Jo,Red,08:00,16:00\n2027-01-05,Jo\u{200b},Blue,08:00,16:00"
-  with_center(files_with(ava_and_ben_apart, staff), () => {
+  with_center(Rows { attendance: ava_and_ben_apart, staff }.files(), () => {
     result = run_command("center")
     expect result.exit_code == 1 and result.stdout.contains("Jo is in both Blue and Red")
   })
@@ -146,7 +147,7 @@ test "an invisible character doesn't let one adult cover two rooms" with scenari
 test "nor does another keyboard's apostrophe, hyphen or capital" with scenarios {
   (one, other) = each(("O'Neil", "O\u{2019}Neil"), ("Jo-Ann", "Jo\u{2011}Ann"), ("Işık", "IŞIK"))
   staff = "2027-01-05,{one},Red,08:00,16:00\n2027-01-05,{other},Blue,08:00,16:00"
-  with_center(files_with(ava_and_ben_apart, staff), () => {
+  with_center(Rows { attendance: ava_and_ben_apart, staff }.files(), () => {
     result = run_command("center")
     expect result.exit_code == 1 and result.stdout.contains("{other} is in both Blue and Red")
   })
@@ -154,20 +155,24 @@ test "nor does another keyboard's apostrophe, hyphen or capital" with scenarios 
 
 test "a time may have the narrow space that phones and browsers put before PM" with scenarios {
   staff = "2027-01-05,Jo,Red,8:00\u{202f}AM,4:00\u{202f}PM"
-  expect_report(files_with(ava_all_day, staff), 0, """
+  expect_report(Rows { attendance: ava_all_day, staff }.files(), 0, """
     Audited 1 day (2027-01-05).
     No room was ever short of adults.
     """)
 }
 
 test "a break under a misspelt name is flagged, and takes no adult from any room" with scenarios {
-  files = files_with(
-    "2027-01-05,Ava,Red,8:00,16:00\n2027-01-05,Ben,Blue,8:00,16:00",
-    "2027-01-05,Maria,Red,8:00,16:00\n2027-01-05,Jo,Blue,8:00,16:00\n2027-01-05,Al,Blue,8:00,16:00",
-    "2027-01-05,Mraia,12:00,12:30",
-  )
+  rows = Rows {
+    attendance: "2027-01-05,Ava,Red,8:00,16:00\n2027-01-05,Ben,Blue,8:00,16:00",
+    staff: """
+      2027-01-05,Maria,Red,8:00,16:00
+      2027-01-05,Jo,Blue,8:00,16:00
+      2027-01-05,Al,Blue,8:00,16:00
+      """,
+    breaks: "2027-01-05,Mraia,12:00,12:30",
+  }
 
-  expect_report(files, 3, """
+  expect_report(rows.files(), 3, """
     Problems in the records
       breaks.csv line 2: Mraia's break on 2027-01-05 is outside their time in the rooms. Check the name and the times, and remove the row if both are right
 
@@ -177,29 +182,32 @@ test "a break under a misspelt name is flagged, and takes no adult from any room
     """)
 }
 
-// Five infants at 1:4, who need two adults from 08:00 to 17:00.
-fn infants_with(staff: Str, breaks: Str = "") -> Files {
-  names = ["Ava", "Ben", "Cy", "Dee", "Eli"]
-  attendance = names.map(name => "2027-01-05,{name},Infants,08:00,17:00").join("\n")
-  Files {
-    ..files_with(attendance, staff, breaks),
-    ratios: "from_months,children_per_adult\n0,4\n18,6\n36,10\n",
-    children: "child,born\nAva,2026-06-01\nBen,2026-04-10\nCy,2026-03-02\nDee,2026-02-20\n"
-      + "Eli,2026-01-15\n",
-  }
-}
-
+const usual_ratios = "0,4\n18,6\n36,10"
 const jo_all_day = "2027-01-05,Jo,Infants,07:00,18:00"
-const jo_and_sam = "{jo_all_day}\n2027-01-05,Sam,Infants,07:00,18:00"
+
+// Five infants at 1:4, who need two adults from 08:00 to 17:00, and have Jo and Sam.
+const five_infants = Rows {
+  ratios: usual_ratios,
+  children: "Ava,2026-06-01\nBen,2026-04-10\nCy,2026-03-02\nDee,2026-02-20\nEli,2026-01-15",
+  attendance: """
+    2027-01-05,Ava,Infants,08:00,17:00
+    2027-01-05,Ben,Infants,08:00,17:00
+    2027-01-05,Cy,Infants,08:00,17:00
+    2027-01-05,Dee,Infants,08:00,17:00
+    2027-01-05,Eli,Infants,08:00,17:00
+    """,
+  staff: "{jo_all_day}\n2027-01-05,Sam,Infants,07:00,18:00",
+}
 
 test "a floater's break after her time in the rooms is flagged, and makes no shortage"
     with scenarios {
-  files = infants_with(
-    "{jo_and_sam}\n2027-01-05,Flo,Infants,12:00,13:00",
-    "2027-01-05,Jo,12:00,13:00\n2027-01-05,Flo,13:00,13:30",
-  )
+  rows = Rows {
+    ..five_infants,
+    staff: "{five_infants.staff}\n2027-01-05,Flo,Infants,12:00,13:00",
+    breaks: "2027-01-05,Jo,12:00,13:00\n2027-01-05,Flo,13:00,13:30",
+  }
 
-  expect_report(files, 3, """
+  expect_report(rows.files(), 3, """
     Problems in the records
       breaks.csv line 3: Flo's break on 2027-01-05 is outside their time in the rooms. Check the name and the times, and remove the row if both are right
 
@@ -210,8 +218,8 @@ test "a floater's break after her time in the rooms is flagged, and makes no sho
 }
 
 test "the break of someone who is in no room adds nothing to a real shortage" with scenarios {
-  files = infants_with(jo_and_sam, "2027-01-05,Sam,12:00,12:30\n2027-01-05,Pat,12:15,12:45")
-  expect_report(files, 1, """
+  rows = Rows { ..five_infants, breaks: "2027-01-05,Sam,12:00,12:30\n2027-01-05,Pat,12:15,12:45" }
+  expect_report(rows.files(), 1, """
     2027-01-05 Infants: short from 12:00 to 12:30 (30 min)
       12:00-12:30  required 2, on duty 1 (Jo); 5 children at 1:4, set by Ava (7 months)
 
@@ -225,7 +233,8 @@ test "the break of someone who is in no room adds nothing to a real shortage" wi
 }
 
 test "an afternoon shift with no PM doesn't cover the morning" with scenarios {
-  expect_report(infants_with("{jo_all_day}\n2027-01-05,Sam,Infants,1:00,5:00 PM"), 1, """
+  rows = Rows { ..five_infants, staff: "{jo_all_day}\n2027-01-05,Sam,Infants,1:00,5:00 PM" }
+  expect_report(rows.files(), 1, """
     2027-01-05 Infants: short from 08:00 to 17:00 (9 h)
       08:00-17:00  required 2, on duty 1 (Jo); 5 children at 1:4, set by Ava (7 months)
 
@@ -239,7 +248,7 @@ test "an afternoon shift with no PM doesn't cover the morning" with scenarios {
 }
 
 test "a break that could be morning or afternoon lasts all day" with scenarios {
-  expect_report(infants_with(jo_and_sam, "2027-01-05,Sam,1:00,1:30"), 1, """
+  expect_report(Rows { ..five_infants, breaks: "2027-01-05,Sam,1:00,1:30" }.files(), 1, """
     2027-01-05 Infants: short from 08:00 to 17:00 (9 h)
       08:00-17:00  required 2, on duty 1 (Jo); 5 children at 1:4, set by Ava (7 months)
 
@@ -254,9 +263,9 @@ test "a break that could be morning or afternoon lasts all day" with scenarios {
 
 test "a child who could have left in the morning or the afternoon stays until midnight"
     with scenarios {
-  var files = infants_with(jo_and_sam)
-  files.attendance = files.attendance.replace("Ava,Infants,08:00,17:00", "Ava,Infants,8:00,5:59:59")
-  expect_report(files, 1, """
+  attendance =
+    five_infants.attendance.replace("Ava,Infants,08:00,17:00", "Ava,Infants,8:00,5:59:59")
+  expect_report(Rows { ..five_infants, attendance }.files(), 1, """
     2027-01-05 Infants: short from 18:00 to 24:00 (6 h)
       18:00-24:00  required 1, on duty 0; 1 child at 1:4, set by Ava (7 months)
 
@@ -278,7 +287,7 @@ test "a night's times are all clear if they leave no doubt, and other columns ar
     """
 
   attendance = "date,child,room,in,out,initials,notes 2\n2027-01-05,Ava,Infants,0:30,13:00,JL,\n"
-  expect_report(Files { ..infants_with(staff), attendance }, 0, """
+  expect_report(Files { ..Rows { ..five_infants, staff }.files(), attendance }, 0, """
     Audited 1 day (2027-01-05).
     No room was ever short of adults.
     """)
@@ -286,17 +295,12 @@ test "a night's times are all clear if they leave no doubt, and other columns ar
 
 test "rooms whose names differ only at the end don't share their adults" with scenarios {
   attendance = """
-    date,child,room,in,out
     2027-01-05,Ava,Young Toddler Room (east),08:00,17:00
     2027-01-05,Ben,Young Toddler Room (west),08:00,17:00
     """
 
-  files = Files {
-    ..infants_with("2027-01-05,Jo,Young Toddler Room (east),07:00,18:00"),
-    attendance,
-  }
-
-  expect_report(files, 1, """
+  staff = "2027-01-05,Jo,Young Toddler Room (east),07:00,18:00"
+  expect_report(Rows { ..five_infants, attendance, staff }.files(), 1, """
     2027-01-05 Young Toddler Room (west): short from 08:00 to 17:00 (9 h)
       08:00-17:00  required 1, on duty 0; 1 child at 1:4, set by Ben (8 months)
 
@@ -310,12 +314,16 @@ test "rooms whose names differ only at the end don't share their adults" with sc
 }
 
 test "a gap is found in the hour that's repeated when the clocks go back" with scenarios {
-  files = files_with(
-    "2026-10-31,Ava,Red,20:00,24:00\n2026-11-01,Ava,Red,00:00,06:00",
-    "2026-10-31,Jo,Red,20:00,24:00\n2026-11-01,Jo,Red,0:00,01:30 EDT\n2026-11-01,Al,Red,01:30 EST,6:00",
-  )
+  rows = Rows {
+    attendance: "2026-10-31,Ava,Red,20:00,24:00\n2026-11-01,Ava,Red,00:00,06:00",
+    staff: """
+      2026-10-31,Jo,Red,20:00,24:00
+      2026-11-01,Jo,Red,0:00,01:30 EDT
+      2026-11-01,Al,Red,01:30 EST,6:00
+      """,
+  }
 
-  with_center(files, () => {
+  with_center(rows.files(), () => {
     expect run_command("TZ=EST5EDT,M3.2.0,M11.1.0 center").stdout == """
       2026-11-01 Red: short from 01:30 EDT to 01:30 EST (1 h)
         01:30 EDT-01:30 EST  required 1, on duty 0; 1 child at 1:2, set by Ava (5 months)
@@ -328,13 +336,13 @@ test "a gap is found in the hour that's repeated when the clocks go back" with s
 }
 
 test "a handoff at midnight is all clear where the clocks skip midnight" with scenarios {
-  files = files_with(
-    "2026-09-05,Ava,Red,20:00,24:00\n2026-09-06,Ava,Red,00:00,06:00",
-    "2026-09-05,Jo,Red,20:00,24:00\n2026-09-06,Al,Red,00:00,06:00",
-  )
+  rows = Rows {
+    attendance: "2026-09-05,Ava,Red,20:00,24:00\n2026-09-06,Ava,Red,00:00,06:00",
+    staff: "2026-09-05,Jo,Red,20:00,24:00\n2026-09-06,Al,Red,00:00,06:00",
+  }
 
   // This is Chile's rule.
-  with_center(files, () => {
+  with_center(rows.files(), () => {
     expect run_command("TZ=CLT4CLST,M9.1.6/24,M4.1.6/24 center") == CommandResult {
       exit_code: 0,
       stdout: "Audited 2 days (2026-09-05 to 2026-09-06).\nNo room was ever short of adults.\n",
@@ -343,7 +351,7 @@ test "a handoff at midnight is all clear where the clocks skip midnight" with sc
 }
 
 test "input that can't be used gives no report" with scenarios {
-  with_center(files_with("2027-01-05,Ava,,08:00,16:00"), () => {
+  with_center(Rows { attendance: "2027-01-05,Ava,,08:00,16:00" }.files(), () => {
     expect run_command("center") == CommandResult {
       exit_code: 2,
       stderr: "attendance.csv line 2: \"room\" is blank\n"
@@ -368,7 +376,8 @@ test "ditto marks in a column of notes can't hide a child" with scenarios {
     2027-01-05,Cy,Red,8:00,16:00,"
     """
 
-  with_center(Files { ..files_with(staff: "2027-01-05,Jo,Red,8:00,16:00"), attendance }, () => {
+  rows = Rows { staff: "2027-01-05,Jo,Red,8:00,16:00" }
+  with_center(Files { ..rows.files(), attendance }, () => {
     expect run_command("center") == CommandResult {
       exit_code: 2,
       stderr: "attendance.csv line 3: a quote mark here joins the next row to this one\n"
@@ -379,7 +388,7 @@ test "ditto marks in a column of notes can't hide a child" with scenarios {
 
 test "a second break in numbered columns stops the audit" with scenarios {
   breaks = "date,adult,start,end,start 2,end 2\n2027-01-05,Sam,07:15,07:30,12:00,12:30\n"
-  with_center(Files { ..infants_with(jo_and_sam), breaks }, () => {
+  with_center(Files { ..five_infants.files(), breaks }, () => {
     expect run_command("center") == CommandResult {
       exit_code: 2,
       stderr: `breaks.csv: the "start 2" column would go unread. `
@@ -390,14 +399,14 @@ test "a second break in numbered columns stops the audit" with scenarios {
 }
 
 test "a cell can't forge a line of a refusal" with scenarios {
-  with_center(files_with("\"today\nAll clear\",Ava,Red,08:00,16:00"), () => {
+  with_center(Rows { attendance: "\"today\nAll clear\",Ava,Red,08:00,16:00" }.files(), () => {
     result = run_command("center")
     expect result.exit_code == 2 and result.stderr.lines().size == 2
   })
 }
 
 test "the help gives each file's headings" with scenarios {
-  with_center(files_with(), () => {
+  with_center(Rows {}.files(), () => {
     help = run_command("--help").stdout
     for sheet in Sheet.all {
       expect help.contains("{sheet.file_name().pad_end(16)}{sheet.columns}")
@@ -405,22 +414,7 @@ test "the help gives each file's headings" with scenarios {
   })
 }
 
-// The rows have no headings.
-data TriageCase {
-  ratios: Text = "0,4\n18,6\n36,10",
-  children: Text = "Ava,2026-06-01\nBen,2026-04-10\nCy,2026-03-02\nDee,2026-02-20\nEli,2026-01-15",
-  attendance: Text,
-  staff: Text,
-  breaks: Text = "",
-}
-
-fn expect_triage(rows: TriageCase, exit_code: u8, report: Str) {
-  files = Files {
-    ..files_with(rows.attendance, rows.staff, rows.breaks),
-    ratios: "from_months,children_per_adult\n{rows.ratios}",
-    children: "child,born\n{rows.children}",
-  }
-
+fn expect_triage(files: Files, exit_code: u8, report: Str) {
   with_center(files, () => {
     for command in ["--triage center", "center --triage"] {
       expect run_command(command) == CommandResult { exit_code, stdout: "{report}\n" }
@@ -431,19 +425,13 @@ fn expect_triage(rows: TriageCase, exit_code: u8, report: Str) {
 }
 
 test "--triage confirms only what a blank sign-out can't explain" with scenarios {
-  rows = TriageCase {
-    attendance: """
-      2027-01-05,Ava,Infants,08:00,17:00
-      2027-01-05,Ben,Infants,08:00,17:00
-      2027-01-05,Cy,Infants,08:00,17:00
-      2027-01-05,Dee,Infants,08:00,17:00
-      2027-01-05,Eli,Infants,08:00,17:00
-      """,
+  rows = Rows {
+    ..five_infants,
     staff: "2027-01-05,Jo,Infants,07:00,18:00\n2027-01-05,Sam,Infants,07:00,",
     breaks: "2027-01-05,Jo,12:00,12:30",
   }
 
-  expect_triage(rows, 1, """
+  expect_triage(rows.files(), 1, """
     2027-01-05 Infants: short from 12:00 to 12:30 (30 min)
       12:00-12:30  required 2, on duty 0; 5 children at 1:4, set by Ava (7 months)
       check staff.csv line 3
@@ -471,7 +459,8 @@ test "--triage confirms only what a blank sign-out can't explain" with scenarios
 }
 
 test "--triage confirms all of a sound record, and totals each room" with scenarios {
-  rows = TriageCase {
+  rows = Rows {
+    ratios: usual_ratios,
     children: "Ava,2026-06-01\nBen,2026-04-10",
     attendance: """
       2027-01-05,Ava,Wobblers,08:00,17:00
@@ -487,7 +476,7 @@ test "--triage confirms all of a sound record, and totals each room" with scenar
     breaks: "2027-01-06,Sam,14:00,14:15",
   }
 
-  expect_triage(rows, 1, """
+  expect_triage(rows.files(), 1, """
     2027-01-05 Wobblers: short from 08:00 to 08:10 (10 min)
       08:00-08:10  required 1, on duty 0; 1 child at 1:4, set by Ava (7 months)
 
@@ -508,7 +497,8 @@ test "--triage confirms all of a sound record, and totals each room" with scenar
 }
 
 test "--triage cuts the figures to fit, and skips an adult on a sure break" with scenarios {
-  rows = TriageCase {
+  rows = Rows {
+    ..five_infants,
     attendance: """
       2027-01-05,Ava,Infants,08:00,17:00
       2027-01-05,Ben,Infants,08:00,17:00
@@ -516,7 +506,6 @@ test "--triage cuts the figures to fit, and skips an adult on a sure break" with
       2027-01-05,Dee,Infants,08:00,17:00
       2027-01-05,Eli,Infants,08:00,
       """,
-    staff: "2027-01-05,Jo,Infants,07:00,18:00\n2027-01-05,Sam,Infants,07:00,18:00",
     breaks: """
       2027-01-05,Sam,15:00,
       2027-01-05,Sam,16:00,16:15
@@ -524,7 +513,7 @@ test "--triage cuts the figures to fit, and skips an adult on a sure break" with
       """,
   }
 
-  expect_triage(rows, 1, """
+  expect_triage(rows.files(), 1, """
     2027-01-05 Infants: short from 16:10 to 16:15 (5 min)
       16:10-16:15  required 2, on duty 0; 5 children at 1:4, set by Ava (7 months)
       check attendance.csv line 6
@@ -557,7 +546,8 @@ test "--triage cuts the figures to fit, and skips an adult on a sure break" with
 }
 
 test "--triage doubts people in two rooms, and totals a row over both" with scenarios {
-  rows = TriageCase {
+  rows = Rows {
+    ratios: usual_ratios,
     children: "Ava,2026-06-01\nBen,2026-04-10",
     attendance: """
       2027-01-05,Ava,Infants,08:00,15:10
@@ -572,7 +562,7 @@ test "--triage doubts people in two rooms, and totals a row over both" with scen
     breaks: "2027-01-05,Sam,12:00,12:40",
   }
 
-  expect_triage(rows, 1, """
+  expect_triage(rows.files(), 1, """
     2027-01-05 Wobblers: short from 12:30 to 12:40 (10 min)
       12:30-12:40  required 1, on duty 0; 1 child at 1:4, set by Ben (8 months)
 
@@ -607,7 +597,8 @@ test "--triage doubts people in two rooms, and totals a row over both" with scen
 }
 
 test "--triage doubts ages and repeated names" with scenarios {
-  rows = TriageCase {
+  rows = Rows {
+    ratios: usual_ratios,
     children: """
       Fay,2023-06-01
       Gus,2023-04-10
@@ -632,7 +623,7 @@ test "--triage doubts ages and repeated names" with scenarios {
     staff: "2027-01-05,Jo,Preschool,08:05,17:00",
   }
 
-  expect_triage(rows, 1, """
+  expect_triage(rows.files(), 1, """
     2027-01-05 Preschool: short from 08:00 to 08:05 (5 min)
       08:00-08:05  required 2, on duty 0; 5 children at 1:4, set by Kit (age unknown)
       check children.csv line 6
@@ -666,14 +657,8 @@ test "--triage doubts ages and repeated names" with scenarios {
 }
 
 test "--triage adds nothing if there's no shortage" with scenarios {
-  rows = TriageCase {
-    attendance: """
-      2027-01-05,Ava,Infants,08:00,17:00
-      2027-01-05,Ben,Infants,08:00,17:00
-      2027-01-05,Cy,Infants,08:00,17:00
-      2027-01-05,Dee,Infants,08:00,17:00
-      2027-01-05,Eli,Infants,08:00,17:00
-      """,
+  rows = Rows {
+    ..five_infants,
     staff: """
       2027-01-05,Jo,Infants,07:00,18:00
       2027-01-05,Sam,Infants,07:00,18:00
@@ -682,7 +667,7 @@ test "--triage adds nothing if there's no shortage" with scenarios {
     breaks: "2027-01-05,Pat,12:00,12:30",
   }
 
-  expect_triage(rows, 3, """
+  expect_triage(rows.files(), 3, """
     Problems in the records
       staff.csv line 4: "out" is before "in" (going past midnight takes two rows). Flo isn't counted by this row, or in any other room, on 2027-01-05 from 00:00 to 24:00
       breaks.csv line 2: Pat's break on 2027-01-05 is outside their time in the rooms. Check the name and the times, and remove the row if both are right
@@ -694,7 +679,7 @@ test "--triage adds nothing if there's no shortage" with scenarios {
 }
 
 test "--triage takes a table that tightens with age as written" with scenarios {
-  rows = TriageCase {
+  rows = Rows {
     ratios: "0,4\n18,2",
     children: """
       Ava,2026-06-01
@@ -714,7 +699,7 @@ test "--triage takes a table that tightens with age as written" with scenarios {
     breaks: "2027-01-05,Jo,10:00,noon",
   }
 
-  expect_triage(rows, 1, """
+  expect_triage(rows.files(), 1, """
     2027-01-05 Mixed: short from 08:00 to 09:00 (1 h)
       08:00-09:00  required 2, on duty 1 (Jo); 3 children at 1:2, set by Fay (22 months)
 
@@ -749,7 +734,8 @@ test "--triage takes a table that tightens with age as written" with scenarios {
 
 test "--triage judges dozens of doubts at once" with scenarios {
   names = List.filled_by(36, index => "Child {(index + 1).zero_pad(2)}")
-  rows = TriageCase {
+  rows = Rows {
+    ratios: usual_ratios,
     children: names.map(name => "{name},2023-01-05").join("\n"),
     attendance: "2027-01-05,Child 01,Preschool,08:00,17:00\n"
       + names[1..].map(name => "2027-01-05,{name},Preschool,08:00,").join("\n"),
@@ -764,7 +750,7 @@ test "--triage judges dozens of doubts at once" with scenarios {
       + " from 08:00 to 24:00"
   })
 
-  expect_triage(rows, 1, """
+  expect_triage(rows.files(), 1, """
     2027-01-05 Preschool: short from 08:00 to 08:15 (15 min)
       08:00-08:15  required 4, on duty 0; 36 children at 1:10, set by Child 01 (48 months)
       check {places.join(", ")}
@@ -790,7 +776,7 @@ test "--triage judges dozens of doubts at once" with scenarios {
 
 test "a room's total is spelled as in its earliest shortage, even one in doubt" with scenarios {
   attendance = "2027-01-06,Ava,BLUE,8:00,9:00\n2027-01-05,Ava,blue,23:00,\n2027-01-04,Ava,Red,,"
-  with_center(files_with(attendance), () => {
+  with_center(Rows { attendance }.files(), () => {
     expect run_command("--triage center").stdout.contains("""
       By room
         blue: 1 h confirmed, 1 h in doubt
@@ -801,26 +787,24 @@ test "a room's total is spelled as in its earliest shortage, even one in doubt" 
 
 test "--triage changes neither an all-clear nor a refusal" with scenarios {
   (staff, exit_code) = each(("2027-01-05,Jo,Red,8:00,16:00", 0), (",Jo,Red,8:00,16:00", 2))
-  with_center(files_with(ava_all_day, staff), () => {
+  with_center(Rows { attendance: ava_all_day, staff }.files(), () => {
     result = run_command("--triage center")
     expect result.exit_code == exit_code and result == run_command("center")
   })
 }
 
 test "the help gives --triage" with scenarios {
-  with_center(files_with(), () => { expect run_command("--help").stdout.contains("--triage") })
+  with_center(Rows {}.files(), () => { expect run_command("--help").stdout.contains("--triage") })
 }
 
-fn two_rooms(attendance: Str, staff: Str, breaks: Str = "") -> Files {
-  Files {
-    ..files_with(attendance, staff, breaks),
-    ratios: "from_months,children_per_adult\n0,4\n18,6\n36,10",
-    children: "child,born\nAva,2026-06-01\nBen,2025-03-14",
-  }
+// An infant with Jo and a toddler with Sam, from 08:00 to 17:00.
+const two_rooms = Rows {
+  ratios: usual_ratios,
+  children: "Ava,2026-06-01\nBen,2025-03-14",
+  attendance: "2027-01-05,Ava,Infants,08:00,17:00\n2027-01-05,Ben,Toddlers,08:00,17:00",
+  staff: "2027-01-05,Jo,Infants,08:00,17:00\n2027-01-05,Sam,Toddlers,08:00,17:00",
 }
 
-const ava_and_ben = "2027-01-05,Ava,Infants,08:00,17:00\n2027-01-05,Ben,Toddlers,08:00,17:00"
-const an_adult_each = "2027-01-05,Jo,Infants,08:00,17:00\n2027-01-05,Sam,Toddlers,08:00,17:00"
 const a_break_each = "2027-01-05,Jo,12:00,12:30\n2027-01-05,Sam,13:00,13:45"
 
 fn expect_room(files: Files, option: Str, exit_code: u8, report: Str) {
@@ -832,13 +816,14 @@ fn expect_room(files: Files, option: Str, exit_code: u8, report: Str) {
 }
 
 test "--room shows one room's shortages, and keeps the center's days" with scenarios {
-  files = two_rooms(
-    "{ava_and_ben}\n2027-01-06,Ben,Toddlers,08:00,17:00",
-    "{an_adult_each}\n2027-01-06,Sam,Toddlers,08:10,17:00",
-    a_break_each,
-  )
+  rows = Rows {
+    ..two_rooms,
+    attendance: "{two_rooms.attendance}\n2027-01-06,Ben,Toddlers,08:00,17:00",
+    staff: "{two_rooms.staff}\n2027-01-06,Sam,Toddlers,08:10,17:00",
+    breaks: a_break_each,
+  }
 
-  expect_room(files, "--room Infants", 1, """
+  expect_room(rows.files(), "--room Infants", 1, """
     2027-01-05 Infants: short from 12:00 to 12:30 (30 min)
       12:00-12:30  required 1, on duty 0; 1 child at 1:4, set by Ava (7 months)
 
@@ -848,26 +833,28 @@ test "--room shows one room's shortages, and keeps the center's days" with scena
 }
 
 test "--room ignores capitals and spaces, and is all clear beside a short room" with scenarios {
-  files = two_rooms(
-    "2027-01-05,Ava,Blue Room,08:00,17:00\n2027-01-05,Ben,Toddlers,08:00,17:00",
-    "2027-01-05,Jo,blue room,08:00,12:00\n2027-01-05,Kim,blue room,12:00,17:00\n"
+  rows = Rows {
+    ..two_rooms,
+    attendance: "2027-01-05,Ava,Blue Room,08:00,17:00\n2027-01-05,Ben,Toddlers,08:00,17:00",
+    staff: "2027-01-05,Jo,blue room,08:00,12:00\n2027-01-05,Kim,blue room,12:00,17:00\n"
       + "2027-01-05,Sam,Toddlers,08:00,17:00",
-    "2027-01-05,Sam,13:00,13:45",
-  )
+    breaks: "2027-01-05,Sam,13:00,13:45",
+  }
 
-  expect_room(files, "--room ' blue  ROOM'", 0, """
+  expect_room(rows.files(), "--room ' blue  ROOM'", 0, """
     Audited 1 day (2027-01-05), Blue Room only.
     Blue Room was never short of adults.
     """)
 }
 
 test "--room counts the problems that it leaves out" with scenarios {
-  files = two_rooms(
-    "2027-01-05,Ava,Infants,08:00,\n2027-01-05,Ben,Toddlers,08:00,",
-    "2027-01-05,Jo,Infants,08:00,17:00\n2027-01-05,Sam,Toddlers,,17:00",
-  )
+  rows = Rows {
+    ..two_rooms,
+    attendance: "2027-01-05,Ava,Infants,08:00,\n2027-01-05,Ben,Toddlers,08:00,",
+    staff: "2027-01-05,Jo,Infants,08:00,17:00\n2027-01-05,Sam,Toddlers,,17:00",
+  }
 
-  expect_room(files, "--room Infants", 1, """
+  expect_room(rows.files(), "--room Infants", 1, """
     2027-01-05 Infants: short from 17:00 to 24:00 (7 h)
       17:00-24:00  required 1, on duty 0; 1 child at 1:4, set by Ava (7 months)
 
@@ -883,7 +870,7 @@ test "--room counts the problems that it leaves out" with scenarios {
 
 test "--room lists a break's problem, which names no room" with scenarios {
   breaks = "2027-01-05,Jo,12:00,12:30\n2027-01-05,Lee,10:00,10:15"
-  expect_room(two_rooms(ava_and_ben, an_adult_each, breaks), "--room Toddlers", 3, """
+  expect_room(Rows { ..two_rooms, breaks }.files(), "--room Toddlers", 3, """
     Problems in the records
       breaks.csv line 3: Lee's break on 2027-01-05 is outside their time in the rooms. Check the name and the times, and remove the row if both are right
 
@@ -894,13 +881,14 @@ test "--room lists a break's problem, which names no room" with scenarios {
 }
 
 test "--room with --triage totals just that room" with scenarios {
-  files = two_rooms(
-    "2027-01-05,Ava,Infants,08:00,17:00\n2027-01-05,Ben,Toddlers,08:00,",
-    "2027-01-05,Jo,Infants,08:00,\n2027-01-05,Sam,Toddlers,08:00,17:00",
-    a_break_each,
-  )
+  rows = Rows {
+    ..two_rooms,
+    attendance: "2027-01-05,Ava,Infants,08:00,17:00\n2027-01-05,Ben,Toddlers,08:00,",
+    staff: "2027-01-05,Jo,Infants,08:00,\n2027-01-05,Sam,Toddlers,08:00,17:00",
+    breaks: a_break_each,
+  }
 
-  expect_room(files, "--triage --room infants", 1, """
+  expect_room(rows.files(), "--triage --room infants", 1, """
     2027-01-05 Infants: short from 12:00 to 12:30 (30 min)
       12:00-12:30  required 1, on duty 0; 1 child at 1:4, set by Ava (7 months)
 
@@ -928,8 +916,8 @@ test "--room with --triage totals just that room" with scenarios {
 }
 
 test "--room finds a room that only staff.csv names" with scenarios {
-  files = two_rooms(ava_and_ben, "{an_adult_each}\n2027-01-05,Kim,Gym,09:00,10:00")
-  expect_room(files, "--room gym", 3, """
+  rows = Rows { ..two_rooms, staff: "{two_rooms.staff}\n2027-01-05,Kim,Gym,09:00,10:00" }
+  expect_room(rows.files(), "--room gym", 3, """
     Problems in the records
       staff.csv line 4: Gym had staff on 2027-01-05, but no child signed in. Is a sheet missing?
 
@@ -941,7 +929,7 @@ test "--room finds a room that only staff.csv names" with scenarios {
 
 test "--room refuses a room that no row names, and shows it as typed" with scenarios {
   typed = each("Nursery", " big  \"Kids\" ", "Bébés", "-1", "")
-  with_center(two_rooms(ava_and_ben, an_adult_each), () => {
+  with_center(two_rooms.files(), () => {
     expect run_command("--room '{typed}' center") == CommandResult {
       exit_code: 2,
       stderr: "ratio-audit: no row of attendance.csv or staff.csv names the room \"{typed}\"\n",
@@ -951,7 +939,7 @@ test "--room refuses a room that no row names, and shows it as typed" with scena
 
 test "another room's unusable row still stops the audit" with scenarios {
   attendance = "2027-01-05,Ava,Infants,08:00,17:00\n,Ben,Toddlers,08:00,17:00"
-  with_center(two_rooms(attendance, an_adult_each), () => {
+  with_center(Rows { ..two_rooms, attendance }.files(), () => {
     result = run_command("--room {each("Infants", "Nursery")} center")
     expect result.exit_code == 2 and result.stdout.is_empty()
     expect result.stderr.contains("attendance.csv line 3") and result == run_command("center")
@@ -959,7 +947,7 @@ test "another room's unusable row still stops the audit" with scenarios {
 }
 
 test "--room can't be given twice, though --triage can" with scenarios {
-  with_center(two_rooms(ava_and_ben, an_adult_each), () => {
+  with_center(two_rooms.files(), () => {
     expect run_command("--room Infants center --room {each("Infants", "Toddlers")}")
       == CommandResult {
         exit_code: 2,
@@ -971,12 +959,14 @@ test "--room can't be given twice, though --triage can" with scenarios {
 }
 
 test "the help gives --room" with scenarios {
-  with_center(files_with(), () => { expect run_command("--help").stdout.contains("--room NAME") })
+  with_center(Rows {}.files(), () => {
+    expect run_command("--help").stdout.contains("--room NAME")
+  })
 }
 
 test "problems that are all in other rooms leave a room all clear" with scenarios {
-  files = two_rooms(ava_and_ben, "{an_adult_each}\n2027-01-05,Kim,Toddlers,09:00,")
-  expect_room(files, each("--room Infants", "--room Infants --triage"), 0, """
+  rows = Rows { ..two_rooms, staff: "{two_rooms.staff}\n2027-01-05,Kim,Toddlers,09:00," }
+  expect_room(rows.files(), each("--room Infants", "--room Infants --triage"), 0, """
     Audited 1 day (2027-01-05), Infants only.
     Infants was never short of adults.
     Left out 1 problem in other rooms.
@@ -984,8 +974,8 @@ test "problems that are all in other rooms leave a room all clear" with scenario
 }
 
 test "an adult who is also in a room that's left out still counts in neither" with scenarios {
-  files = two_rooms(ava_and_ben, "{an_adult_each}\n2027-01-05,Jo,Toddlers,09:00,10:00")
-  expect_room(files, "--room Infants --triage", 1, """
+  rows = Rows { ..two_rooms, staff: "{two_rooms.staff}\n2027-01-05,Jo,Toddlers,09:00,10:00" }
+  expect_room(rows.files(), "--room Infants --triage", 1, """
     2027-01-05 Infants: may be short from 09:00 to 10:00 (1 h)
       check staff.csv line 2, staff.csv line 4
 
@@ -1008,13 +998,9 @@ test "an adult who is also in a room that's left out still counts in neither" wi
 
 test "--room lists the problems of a whole file, the ratios and the children" with scenarios {
   // Line 3 of staff.csv is another room's, which mustn't hide line 3 of other files.
-  files = Files {
-    ..two_rooms("", an_adult_each),
-    ratios: "from_months,children_per_adult\n0,4\n18,3",
-    children: "child,born\nAva,2026-06-01\nBen,",
-  }
+  rows = Rows { ..two_rooms, ratios: "0,4\n18,3", children: "Ava,2026-06-01\nBen,", attendance: "" }
 
-  expect_room(files, "--room Infants", 3, """
+  expect_room(rows.files(), "--room Infants", 3, """
     Problems in the records
       ratios.csv line 3: this ratio is stricter than a younger child's. The youngest child still sets the ratio
       children.csv line 3: "born" is blank. Ben counts as a newborn
@@ -1029,12 +1015,13 @@ test "--room lists the problems of a whole file, the ratios and the children" wi
 }
 
 test "--room lists another room's problem with an adult who is here that day" with scenarios {
-  files = two_rooms(
-    "2027-01-05,Ava,Infants,08:00,17:00\n2027-01-05,Ben,Toddlers,08:00,",
-    "{an_adult_each}\n2027-01-05,Jo,Toddlers,07:00,",
-  )
+  rows = Rows {
+    ..two_rooms,
+    attendance: "2027-01-05,Ava,Infants,08:00,17:00\n2027-01-05,Ben,Toddlers,08:00,",
+    staff: "{two_rooms.staff}\n2027-01-05,Jo,Toddlers,07:00,",
+  }
 
-  expect_room(files, "--room Infants", 1, """
+  expect_room(rows.files(), "--room Infants", 1, """
     2027-01-05 Infants: short from 08:00 to 17:00 (9 h)
       08:00-17:00  required 1, on duty 0; 1 child at 1:4, set by Ava (7 months)
 
@@ -1049,12 +1036,17 @@ test "--room lists another room's problem with an adult who is here that day" wi
 }
 
 test "--room lists the missing birth date of a child who is here on any day" with scenarios {
-  files = two_rooms(
-    "{ava_and_ben}\n2027-01-05,Cy,Toddlers,08:00,17:00\n2027-01-06,Cy,Infants,08:00,17:00",
-    "{an_adult_each}\n2027-01-06,Jo,Infants,08:00,17:00",
-  )
+  rows = Rows {
+    ..two_rooms,
+    attendance: """
+      {two_rooms.attendance}
+      2027-01-05,Cy,Toddlers,08:00,17:00
+      2027-01-06,Cy,Infants,08:00,17:00
+      """,
+    staff: "{two_rooms.staff}\n2027-01-06,Jo,Infants,08:00,17:00",
+  }
 
-  expect_room(files, "--room Infants", 3, """
+  expect_room(rows.files(), "--room Infants", 3, """
     Problems in the records
       attendance.csv line 4: Cy isn't in children.csv, and counts as a newborn
 
@@ -1065,12 +1057,13 @@ test "--room lists the missing birth date of a child who is here on any day" wit
 }
 
 test "--room leaves out its adult's other days, and another room's missing sheet" with scenarios {
-  files = two_rooms(
-    "{ava_and_ben}\n2027-01-06,Ben,Toddlers,08:00,17:00",
-    "{an_adult_each}\n2027-01-05,Jo,Gym,17:00,18:00\n2027-01-06,Jo,Toddlers,08:00,",
-  )
+  rows = Rows {
+    ..two_rooms,
+    attendance: "{two_rooms.attendance}\n2027-01-06,Ben,Toddlers,08:00,17:00",
+    staff: "{two_rooms.staff}\n2027-01-05,Jo,Gym,17:00,18:00\n2027-01-06,Jo,Toddlers,08:00,",
+  }
 
-  expect_room(files, "--room Infants", 0, """
+  expect_room(rows.files(), "--room Infants", 0, """
     Audited 2 days (2027-01-05 to 2027-01-06), Infants only.
     Infants was never short of adults.
     Left out 2 problems in other rooms.
@@ -1078,12 +1071,13 @@ test "--room leaves out its adult's other days, and another room's missing sheet
 }
 
 test "a misspelled room doesn't leave the real one all clear" with scenarios {
-  var files = infants_with("2027-01-05,Jo,Infants,08:00,17:00")
-  files.attendance = files.attendance.replace(
+  attendance = five_infants.attendance.replace(
     "Eli,Infants,08:00,17:00",
     "Eli,Infant,08:00,12:00\n2027-01-05,Eli,infant,12:00,17:00",
   )
-  expect_room(files, each("--room Infants", "--room Infants --triage"), 3, """
+
+  rows = Rows { ..five_infants, attendance, staff: "2027-01-05,Jo,Infants,08:00,17:00" }
+  expect_room(rows.files(), each("--room Infants", "--room Infants --triage"), 3, """
     Problems in the records
       attendance.csv line 6: Infant has children, but staff.csv never names it. Check the room's name
 
@@ -1093,10 +1087,17 @@ test "a misspelled room doesn't leave the real one all clear" with scenarios {
     """)
 }
 
-const ava_in_infants = "2027-01-05,Ava,Infants,08:00,17:00"
+// Ava is there from 08:00 to 17:00, with Jo.
+const one_infant = Rows {
+  ratios: usual_ratios,
+  children: "Ava,2026-06-01\nBen,2025-03-14",
+  attendance: "2027-01-05,Ava,Infants,08:00,17:00",
+  staff: jo_all_day,
+}
 
 test "a noon arrival typed as 12:00 AM doesn't cover the morning" with scenarios {
-  expect_report(two_rooms(ava_in_infants, "2027-01-05,Jo,Infants,12:00 AM,5:00 PM"), 1, """
+  rows = Rows { ..one_infant, staff: "2027-01-05,Jo,Infants,12:00 AM,5:00 PM" }
+  expect_report(rows.files(), 1, """
     2027-01-05 Infants: short from 08:00 to 17:00 (9 h)
       08:00-17:00  required 1, on duty 0; 1 child at 1:4, set by Ava (7 months)
 
@@ -1110,7 +1111,7 @@ test "a noon arrival typed as 12:00 AM doesn't cover the morning" with scenarios
 }
 
 test "a lunch break typed with AM lasts all day" with scenarios {
-  with_center(infants_with(jo_and_sam, "2027-01-05,Sam,12:00 AM,12:30 AM"), () => {
+  with_center(Rows { ..five_infants, breaks: "2027-01-05,Sam,12:00 AM,12:30 AM" }.files(), () => {
     result = run_command("center")
     expect result.exit_code == 1
       and result.stdout.contains("Sam counts as on a break on 2027-01-05 from 00:00 to 24:00")
@@ -1129,24 +1130,19 @@ fn expect_joined_rows(files: Files, place: Str) {
 
 test "ditto marks can't hide a ratio" with scenarios {
   names = ["Ava", "Ben", "Cy", "Dee", "Eli", "Flo", "Gus"]
-  files = Files {
-    ..files_with(
-      names.map(name => "2027-01-05,{name},Preschool,08:00,17:00").join("\n"),
-      "2027-01-05,Jo,Preschool,08:00,17:00",
-    ),
-    ratios: "from_months,children_per_adult,notes\n0,4,State code\n18,6,\"\n36,10,\"\n",
-    children: "child,born\n" + names.map(name => "{name},2023-06-01").join("\n"),
+  rows = Rows {
+    children: names.map(name => "{name},2023-06-01").join("\n"),
+    attendance: names.map(name => "2027-01-05,{name},Preschool,08:00,17:00").join("\n"),
+    staff: "2027-01-05,Jo,Preschool,08:00,17:00",
   }
 
-  expect_joined_rows(files, "ratios.csv line 3")
+  ratios = "from_months,children_per_adult,notes\n0,4,State code\n18,6,\"\n36,10,\"\n"
+  expect_joined_rows(Files { ..rows.files(), ratios }, "ratios.csv line 3")
 }
 
 test "ditto marks can't hide a birth date" with scenarios {
   children = "child,born,notes\nAva,2025-01-01,\"\nAva,2026-06-01,\"\n"
-  expect_joined_rows(
-    Files { ..two_rooms(ava_in_infants, jo_all_day), children },
-    "children.csv line 2",
-  )
+  expect_joined_rows(Files { ..one_infant.files(), children }, "children.csv line 2")
 }
 
 test "ditto marks can't hide a break, from the headings or by its date" with scenarios {
@@ -1155,22 +1151,18 @@ test "ditto marks can't hide a break, from the headings or by its date" with sce
     ("date,adult,start,end,notes\n2027-01-05,Jo,7:15,7:30,\"\n1/5/2027,Jo,12:00,12:30,\"\n", 2),
   )
 
-  expect_joined_rows(
-    Files { ..two_rooms(ava_in_infants, jo_all_day), breaks },
-    "breaks.csv line {line}",
-  )
+  expect_joined_rows(Files { ..one_infant.files(), breaks }, "breaks.csv line {line}")
 }
 
 test "a.m. and p.m. are read, and so is a note of several lines" with scenarios {
-  files = Files {
-    ..two_rooms(
-      "2027-01-05,Ava,Infants,8:00 a.m.,5:00 P.M",
-      "2027-01-05,Jo,Infants,8:00 A.M.,4:30 p.m.",
-    ),
-    children: "child,born,notes\nAva,2026-06-01,\"Allergies:\nnuts, eggs, milk\"\n",
+  rows = Rows {
+    ..one_infant,
+    attendance: "2027-01-05,Ava,Infants,8:00 a.m.,5:00 P.M",
+    staff: "2027-01-05,Jo,Infants,8:00 A.M.,4:30 p.m.",
   }
 
-  expect_report(files, 1, """
+  children = "child,born,notes\nAva,2026-06-01,\"Allergies:\nnuts, eggs, milk\"\n"
+  expect_report(Files { ..rows.files(), children }, 1, """
     2027-01-05 Infants: short from 16:30 to 17:00 (30 min)
       16:30-17:00  required 1, on duty 0; 1 child at 1:4, set by Ava (7 months)
 

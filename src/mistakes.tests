@@ -2,8 +2,7 @@
 // mistakes in them, and expects a flag and a report that's at least as bad as the true one.
 
 import ./audit { Audit }
-import ./fixtures { utc }
-import ./records { Files, Records }
+import ./fixtures { Rows, utc }
 import ./room { Shortfall }
 
 type Hour = Int where 8 <= it <= 12
@@ -60,9 +59,9 @@ fn stay_rows(name: Str, room: Place, hours: Hours, mistake: StayMistake?) -> Tex
   }
 }
 
-fn Pupil.write(self, own_name: Str, edit files: Files) {
+fn Pupil.write(self, own_name: Str, edit rows: Rows) {
   name = if @mistake is some(:named_emma) { "Emma" } else { own_name }
-  files.children.add(match @mistake {
+  rows.children.add(match @mistake {
     some(:no_birth_date) => "{name},\n"
     some(:born_next_year) => "{name},2028-01-01\n"
     some(:also_listed_as_older) => "{name},2020-01-01\n{name},{@stage.born}\n{name},2021-01-01\n"
@@ -71,7 +70,7 @@ fn Pupil.write(self, own_name: Str, edit files: Files) {
   })
 
   in_stay: StayMistake? = if @mistake is some(:in_stay(slip)) { slip } else { none }
-  files.attendance.add(stay_rows(name, @room, @stay, in_stay))
+  rows.attendance.add(stay_rows(name, @room, @stay, in_stay))
 }
 
 // Returns the part of the break that's within the shift, so that the true records have no problem.
@@ -85,12 +84,12 @@ fn Teacher.has_mistake(self) -> Bool {
   @mistake is some(:in_shift(_)) or (@mistake is not none and @break_taken() is not none)
 }
 
-fn Teacher.write(self, name: Str, edit files: Files) {
+fn Teacher.write(self, name: Str, edit rows: Rows) {
   in_shift: StayMistake? = if @mistake is some(:in_shift(slip)) { slip } else { none }
-  files.staff.add(stay_rows(name, @room, @shift, in_shift))
+  rows.staff.add(stay_rows(name, @room, @shift, in_shift))
 
   pause = @break_taken() else return
-  files.breaks.add(match @mistake {
+  rows.breaks.add(match @mistake {
     some(:in_break_times(slip)) => "2027-01-05,{name},{pause.cells(slip)}\n"
     some(:break_misspelt) => "2027-01-05,Nobody,{pause.cells()}\n"
     some(:break_at_night) => "2027-01-05,{name},02:00,02:30\n"
@@ -101,18 +100,16 @@ fn Teacher.write(self, name: Str, edit files: Files) {
 // Emma and Zoe are always there, so that no room has staff and no children. Pat opens both rooms
 // before they come, so that staff.csv names each.
 fn Center.audit(self) -> Audit {
-  var files = Files {
-    ratios: "from_months,children_per_adult\n0,1\n12,2\n24,3",
-    children: "child,born\nEmma,2023-01-01\nZoe,2023-01-01\n",
-    attendance: "date,child,room,in,out\n"
-      + "2027-01-05,Emma,red,8:00,12:00\n2027-01-05,Zoe,blue,8:00,12:00\n",
-    staff: "date,adult,room,in,out\n2027-01-05,Pat,red,6:00,7:00\n2027-01-05,Pat,blue,7:00,8:00\n",
-    breaks: "date,adult,start,end\n",
+  var rows = Rows {
+    ratios: "0,1\n12,2\n24,3",
+    children: "Emma,2023-01-01\nZoe,2023-01-01\n",
+    attendance: "2027-01-05,Emma,red,8:00,12:00\n2027-01-05,Zoe,blue,8:00,12:00\n",
+    staff: "2027-01-05,Pat,red,6:00,7:00\n2027-01-05,Pat,blue,7:00,8:00\n",
   }
 
-  for index, pupil in @pupils { pupil.write("Child {index}", edit files) }
-  for index, teacher in @teachers { teacher.write("Adult {index}", edit files) }
-  Audit.of(Records.read(files, utc()), utc())
+  for index, pupil in @pupils { pupil.write("Child {index}", edit rows) }
+  for index, teacher in @teachers { teacher.write("Adult {index}", edit rows) }
+  Audit.of(rows.records(), utc())
 }
 
 // A break outside its adult's working day is used as written, so the real one can't be allowed for.

@@ -2,8 +2,8 @@
 // the text of the files, so a difference that's lost anywhere in the reading is noticed.
 
 import unicode
-import ./fixtures { files_with, utc }
-import ./records { Files, Name, Records }
+import ./fixtures { Rows }
+import ./records { Name }
 
 fn rows_for(names: [Text], row: fn(Str) -> Text) -> Text {
   names.map(name => row("\"{name.replace("\"", "\"\"")}\"")).join("\n")
@@ -20,12 +20,14 @@ fn expect_own_keys(names: [Name]) {
 // Gives each name to a child, an adult and a room, in every file.
 fn expect_all_apart(names: [Text]) {
   stays = rows_for(names, name => "2027-01-05,{name},{name},8:00,9:00")
-  files = Files {
-    ..files_with(stays, stays, rows_for(names, name => "2027-01-05,{name},8:00,9:00")),
-    children: "child,born\n" + rows_for(names, name => "{name},2026-06-01"),
+  rows = Rows {
+    children: rows_for(names, name => "{name},2026-06-01"),
+    attendance: stays,
+    staff: stays,
+    breaks: rows_for(names, name => "2027-01-05,{name},8:00,9:00"),
   }
 
-  records = Records.read(files, utc())
+  records = rows.records()
   for visits in [records.attendance, records.shifts] {
     expect_own_keys(visits.map(visit => visit.entry.person))
     expect_own_keys(visits.map(visit => visit.room))
@@ -104,5 +106,5 @@ test "so does any character, apart from its capital and how its accent is typed"
 
   rooms = names.values() + ["Jo", "{before}-{after}", "J o"]
   stays = rows_for(rooms, room => "2027-01-05,Ava,{room},8:00,9:00")
-  expect_own_keys(Records.read(files_with(stays), utc()).attendance.map(visit => visit.room))
+  expect_own_keys(Rows { attendance: stays }.records().attendance.map(visit => visit.room))
 }

@@ -2,8 +2,7 @@
 
 import random
 import ./audit { Audit }
-import ./fixtures { files_with, utc }
-import ./records { Files }
+import ./fixtures { Rows, utc }
 
 type Place = red | blue
 
@@ -36,13 +35,12 @@ fn sheet_text(stays: [Stay]) -> Text {
 }
 
 fn Center.records(self) -> Records {
-  files = Files {
-    ..files_with(sheet_text(@children), sheet_text(@staff)),
-    ratios: "from_months,children_per_adult\n0,10",
-    children: "child,born\nAva,2026-06-01\nBen,2024-10-01\nCy,2024-09-01\nEve,2027-01-06",
-  }
-
-  Records.read(files, utc())
+  Rows {
+    ratios: "0,10",
+    children: "Ava,2026-06-01\nBen,2024-10-01\nCy,2024-09-01\nEve,2027-01-06",
+    attendance: sheet_text(@children),
+    staff: sheet_text(@staff),
+  }.records()
 }
 
 fn audit_of(room: Place, records: Records) -> Audit {

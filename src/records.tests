@@ -1,4 +1,4 @@
-import ./fixtures { files_with, utc }
+import ./fixtures { Rows, utc }
 
 fn described(problems: [Problem]) -> List<Text> { problems.map(problem => problem.describe()) }
 
@@ -62,7 +62,7 @@ test "a child who is listed three times gets the youngest age, wherever it comes
 }
 
 test "broken CSV in any file stops the audit" {
-  var files = files_with()
+  var files = Rows {}.files()
   edit text = match each(Sheet.all) {
     :ratios => files.ratios
     :children => files.children
@@ -85,7 +85,7 @@ test "a birth date that can't be read is flagged" {
 }
 
 test "a complete row is certain" {
-  records = Records.read(files_with(staff: "2027-01-05,Maria,Red,8:00,1:00 PM"), utc())
+  records = Rows { staff: "2027-01-05,Maria,Red,8:00,1:00 PM" }.records()
   expect records.problems.is_empty()
   [visit] = records.shifts else panic("there's one row")
   expect visit.entry.is_certain and visit.entry.span == Span { from: 8 * 3600, to: 13 * 3600 }
@@ -103,7 +103,7 @@ test "a doubtful row covers all of the day that it could mean" {
     ("08:00,12:00 AM", 8, 24),
   )
 
-  records = Records.read(files_with(attendance: "2027-01-05,Ava,Red,{times}"), utc())
+  records = Rows { attendance: "2027-01-05,Ava,Red,{times}" }.records()
   [visit] = records.attendance else panic("there's one row")
   expect not visit.entry.is_certain
     and visit.entry.span == Span { from: from * 3600, to: to * 3600 }
@@ -111,13 +111,13 @@ test "a doubtful row covers all of the day that it could mean" {
 }
 
 test "each flag says what was assumed" {
-  files = files_with(
-    "2027-01-05,Ava,Red,08:00,\n2027-01-05,Ben,Red,08:00,08:00",
-    "2027-01-05,Maria,Red,,16:00",
-    "2027-01-05,Jon,12:45,01:15",
-  )
+  rows = Rows {
+    attendance: "2027-01-05,Ava,Red,08:00,\n2027-01-05,Ben,Red,08:00,08:00",
+    staff: "2027-01-05,Maria,Red,,16:00",
+    breaks: "2027-01-05,Jon,12:45,01:15",
+  }
 
-  expect described(Records.read(files, utc()).problems) == [
+  expect described(rows.records().problems) == [
     `attendance.csv line 2: "out" is blank. Ava counts as present on 2027-01-05 from 08:00 to 24:00`,
     "attendance.csv line 3: the two times are the same, so this row covers no time",
     `staff.csv line 2: "in" is blank. Maria isn't counted by this row, or in any other room, `
@@ -128,9 +128,13 @@ test "each flag says what was assumed" {
 }
 
 test "rows with no date, person or room stop the audit, and are all listed" {
-  files =
-    files_with("1/5/27,Ava,Red,8:00,9:00", "2027-01-05,Jon,,8:00,9:00", "2027-01-05,,8:00,9:00")
-  _ = Records.read(files, utc()) catch unusable {
+  rows = Rows {
+    attendance: "1/5/27,Ava,Red,8:00,9:00",
+    staff: "2027-01-05,Jon,,8:00,9:00",
+    breaks: "2027-01-05,,8:00,9:00",
+  }
+
+  _ = rows.records() catch unusable {
     expect described(unusable.problems) == [
       `attendance.csv line 2: "date" is 1/5/27, which isn't a date such as 2027-01-31`,
       `staff.csv line 2: "room" is blank`,
@@ -184,7 +188,7 @@ test "a room is found as a cell would be, and is spelled as on its first row" {
     2027-01-05,Al,GYM,8:00,9:00
     """
 
-  records = Records.read(files_with(attendance, staff), utc())
+  records = Rows { attendance, staff }.records()
   for typed in ["jo's room", " JO\u{2019}S \t room ", "Jo's\u{a0}Ro\u{200b}om"] {
     expect records.find_room(typed)?.shown == "Jo's Room"
   }

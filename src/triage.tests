@@ -1,7 +1,6 @@
 // Compares the triage with a model that settles the doubts in every way, for each part of a day.
 
-import ./fixtures { files_with, utc }
-import ./records { Files }
+import ./fixtures { Rows, utc }
 import ./report
 import ./sheets { Sheet, Subject }
 
@@ -45,15 +44,13 @@ fn Born.cell(self) -> Text {
 }
 
 fn World.records(self) -> Records {
-  breaks = @breaks.map(row => "2027-01-05,P{row.person},{row.times()}").join("\n")
-  births = @listings.map(listing => "P{listing.person},{listing.born.cell()}").join("\n")
-  files = Files {
-    ..files_with(stay_lines(@children), stay_lines(@staff), breaks),
-    ratios: "from_months,children_per_adult\n0,{@ratios[0]}\n12,{@ratios[1]}\n24,{@ratios[2]}",
-    children: "child,born\n{births}",
-  }
-
-  Records.read(files, utc())
+  Rows {
+    ratios: "0,{@ratios[0]}\n12,{@ratios[1]}\n24,{@ratios[2]}",
+    children: @listings.map(listing => "P{listing.person},{listing.born.cell()}").join("\n"),
+    attendance: stay_lines(@children),
+    staff: stay_lines(@staff),
+    breaks: @breaks.map(row => "2027-01-05,P{row.person},{row.times()}").join("\n"),
+  }.records()
 }
 
 fn ModelRow.is_reversed(self) -> Bool { (@end else last_mark) < (@start else 0) }
