@@ -1,6 +1,7 @@
 import server/scenarios { CommandResult, run_command, write_file }
 import ./fixtures { Rows }
 
+// Plays the scene on a simulated machine that has these files in the folder "center".
 fn with_center(files: Files, scene: fn()) {
   scenarios.run(main, autostart: false, () => {
     write_file("center/ratios.csv", files.ratios)
@@ -12,9 +13,26 @@ fn with_center(files: Files, scene: fn()) {
   })
 }
 
-fn expect_report(files: Files, exit_code: u8, report: Str) {
+// Tries the options both before and after the folder.
+fn expect_report(files: Files, options: Str, exit_code: u8, report: Str) {
   with_center(files, () => {
-    expect run_command("center") == CommandResult { exit_code, stdout: "{report}\n" }
+    for command in ["{options} center", "center {options}"] {
+      expect run_command(command) == CommandResult { exit_code, stdout: "{report}\n" }
+    }
+
+    if options.contains("--triage") {
+      expect run_command("center {options.replace("--triage", "")}").exit_code == exit_code
+    }
+  })
+}
+
+// Expects this one problem to stop the audit.
+fn expect_refusal(files: Files, problem: Str) {
+  with_center(files, () => {
+    expect run_command("center") == CommandResult {
+      exit_code: 2,
+      stderr: "{problem}\nratio-audit: nothing was audited. Correct the above and try again\n",
+    }
   })
 }
 
@@ -22,7 +40,7 @@ const ava_all_day = "2027-01-05,Ava,Red,08:00,16:00"
 
 test "a handoff at one instant is all clear" with scenarios {
   staff = "2027-01-05,Maria,Red,08:00,12:00\n2027-01-05,Jon,Red,12:00,16:00"
-  expect_report(Rows { attendance: ava_all_day, staff }.files(), 0, """
+  expect_report(Rows { attendance: ava_all_day, staff }.files(), "", 0, """
     Audited 1 day (2027-01-05).
     No room was ever short of adults.
     """)
@@ -30,7 +48,7 @@ test "a handoff at one instant is all clear" with scenarios {
 
 test "a gap of one second is reported" with scenarios {
   staff = "2027-01-05,Maria,Red,08:00,12:00\n2027-01-05,Jon,Red,12:00:01,16:00"
-  expect_report(Rows { attendance: ava_all_day, staff }.files(), 1, """
+  expect_report(Rows { attendance: ava_all_day, staff }.files(), "", 1, """
     2027-01-05 Red: short from 12:00 to 12:00:01 (1 s)
       12:00-12:00:01  required 1, on duty 0; 1 child at 1:2, set by Ava (7 months)
 
@@ -50,7 +68,7 @@ test "a shortage has a line for each change in its figures" with scenarios {
     breaks: "2027-01-05,Maria,10:00,10:30",
   }
 
-  expect_report(rows.files(), 1, """
+  expect_report(rows.files(), "", 1, """
     2027-01-05 Red: short from 09:00 to 10:30 (1 h 30 min)
       09:00-10:00  required 2, on duty 1 (Maria); 3 children at 1:2, set by Ava (7 months)
       10:00-10:15  required 2, on duty 0; 3 children at 1:2, set by Ava (7 months)
@@ -86,7 +104,7 @@ test "every shortage and problem of several days and rooms is printed, in order"
     2027-01-05,Al,Blue,8:00,23:59:59
     """
 
-  expect_report(Rows { attendance, staff }.files(), 1, """
+  expect_report(Rows { attendance, staff }.files(), "", 1, """
     2027-01-05 Blue: short from 23:59:59 to 24:00 (1 s)
       23:59:59-24:00  required 1, on duty 0; 1 child at 1:4, set by Ben (27 months)
 
@@ -120,7 +138,7 @@ test "two children with one name both count" with scenarios {
     staff: "2027-01-05,Maria,Red,8:00,16:00",
   }
 
-  expect_report(rows.files(), 1, """
+  expect_report(rows.files(), "", 1, """
     2027-01-05 Red: short from 08:00 to 16:00 (8 h)
       08:00-16:00  required 2, on duty 1 (Maria); 5 children at 1:4, set by Emma (5 months)
 
@@ -155,7 +173,7 @@ test "nor does another keyboard's apostrophe, hyphen or capital" with scenarios 
 
 test "a time may have the narrow space that phones and browsers put before PM" with scenarios {
   staff = "2027-01-05,Jo,Red,8:00\u{202f}AM,4:00\u{202f}PM"
-  expect_report(Rows { attendance: ava_all_day, staff }.files(), 0, """
+  expect_report(Rows { attendance: ava_all_day, staff }.files(), "", 0, """
     Audited 1 day (2027-01-05).
     No room was ever short of adults.
     """)
@@ -172,7 +190,7 @@ test "a break under a misspelt name is flagged, and takes no adult from any room
     breaks: "2027-01-05,Mraia,12:00,12:30",
   }
 
-  expect_report(rows.files(), 3, """
+  expect_report(rows.files(), "", 3, """
     Problems in the records
       breaks.csv line 2: Mraia's break on 2027-01-05 is outside their time in the rooms. Check the name and the times, and remove the row if both are right
 
@@ -207,7 +225,7 @@ test "a floater's break after her time in the rooms is flagged, and makes no sho
     breaks: "2027-01-05,Jo,12:00,13:00\n2027-01-05,Flo,13:00,13:30",
   }
 
-  expect_report(rows.files(), 3, """
+  expect_report(rows.files(), "", 3, """
     Problems in the records
       breaks.csv line 3: Flo's break on 2027-01-05 is outside their time in the rooms. Check the name and the times, and remove the row if both are right
 
@@ -219,7 +237,7 @@ test "a floater's break after her time in the rooms is flagged, and makes no sho
 
 test "the break of someone who is in no room adds nothing to a real shortage" with scenarios {
   rows = Rows { ..five_infants, breaks: "2027-01-05,Sam,12:00,12:30\n2027-01-05,Pat,12:15,12:45" }
-  expect_report(rows.files(), 1, """
+  expect_report(rows.files(), "", 1, """
     2027-01-05 Infants: short from 12:00 to 12:30 (30 min)
       12:00-12:30  required 2, on duty 1 (Jo); 5 children at 1:4, set by Ava (7 months)
 
@@ -234,7 +252,7 @@ test "the break of someone who is in no room adds nothing to a real shortage" wi
 
 test "an afternoon shift with no PM doesn't cover the morning" with scenarios {
   rows = Rows { ..five_infants, staff: "{jo_all_day}\n2027-01-05,Sam,Infants,1:00,5:00 PM" }
-  expect_report(rows.files(), 1, """
+  expect_report(rows.files(), "", 1, """
     2027-01-05 Infants: short from 08:00 to 17:00 (9 h)
       08:00-17:00  required 2, on duty 1 (Jo); 5 children at 1:4, set by Ava (7 months)
 
@@ -248,7 +266,7 @@ test "an afternoon shift with no PM doesn't cover the morning" with scenarios {
 }
 
 test "a break that could be morning or afternoon lasts all day" with scenarios {
-  expect_report(Rows { ..five_infants, breaks: "2027-01-05,Sam,1:00,1:30" }.files(), 1, """
+  expect_report(Rows { ..five_infants, breaks: "2027-01-05,Sam,1:00,1:30" }.files(), "", 1, """
     2027-01-05 Infants: short from 08:00 to 17:00 (9 h)
       08:00-17:00  required 2, on duty 1 (Jo); 5 children at 1:4, set by Ava (7 months)
 
@@ -265,7 +283,7 @@ test "a child who could have left in the morning or the afternoon stays until mi
     with scenarios {
   attendance =
     five_infants.attendance.replace("Ava,Infants,08:00,17:00", "Ava,Infants,8:00,5:59:59")
-  expect_report(Rows { ..five_infants, attendance }.files(), 1, """
+  expect_report(Rows { ..five_infants, attendance }.files(), "", 1, """
     2027-01-05 Infants: short from 18:00 to 24:00 (6 h)
       18:00-24:00  required 1, on duty 0; 1 child at 1:4, set by Ava (7 months)
 
@@ -287,7 +305,7 @@ test "a night's times are all clear if they leave no doubt, and other columns ar
     """
 
   attendance = "date,child,room,in,out,initials,notes 2\n2027-01-05,Ava,Infants,0:30,13:00,JL,\n"
-  expect_report(Files { ..Rows { ..five_infants, staff }.files(), attendance }, 0, """
+  expect_report(Files { ..Rows { ..five_infants, staff }.files(), attendance }, "", 0, """
     Audited 1 day (2027-01-05).
     No room was ever short of adults.
     """)
@@ -300,7 +318,7 @@ test "rooms whose names differ only at the end don't share their adults" with sc
     """
 
   staff = "2027-01-05,Jo,Young Toddler Room (east),07:00,18:00"
-  expect_report(Rows { ..five_infants, attendance, staff }.files(), 1, """
+  expect_report(Rows { ..five_infants, attendance, staff }.files(), "", 1, """
     2027-01-05 Young Toddler Room (west): short from 08:00 to 17:00 (9 h)
       08:00-17:00  required 1, on duty 0; 1 child at 1:4, set by Ben (8 months)
 
@@ -351,13 +369,12 @@ test "a handoff at midnight is all clear where the clocks skip midnight" with sc
 }
 
 test "input that can't be used gives no report" with scenarios {
-  with_center(Rows { attendance: "2027-01-05,Ava,,08:00,16:00" }.files(), () => {
-    expect run_command("center") == CommandResult {
-      exit_code: 2,
-      stderr: "attendance.csv line 2: \"room\" is blank\n"
-        + "ratio-audit: nothing was audited. Correct the above and try again\n",
-    }
+  files = Rows { attendance: "2027-01-05,Ava,,08:00,16:00" }.files()
+  expect_refusal(files, `attendance.csv line 2: "room" is blank`)
+}
 
+test "a missing folder, an unknown time zone or no argument gives no report" with scenarios {
+  with_center(Rows {}.files(), () => {
     expect run_command("nowhere") == CommandResult {
       exit_code: 2,
       stderr: "ratio-audit: \"nowhere/ratios.csv\": no such file or folder\n",
@@ -377,25 +394,15 @@ test "ditto marks in a column of notes can't hide a child" with scenarios {
     """
 
   rows = Rows { staff: "2027-01-05,Jo,Red,8:00,16:00" }
-  with_center(Files { ..rows.files(), attendance }, () => {
-    expect run_command("center") == CommandResult {
-      exit_code: 2,
-      stderr: "attendance.csv line 3: a quote mark here joins the next row to this one\n"
-        + "ratio-audit: nothing was audited. Correct the above and try again\n",
-    }
-  })
+  expect_joined_rows(Files { ..rows.files(), attendance }, "attendance.csv line 3")
 }
 
 test "a second break in numbered columns stops the audit" with scenarios {
   breaks = "date,adult,start,end,start 2,end 2\n2027-01-05,Sam,07:15,07:30,12:00,12:30\n"
-  with_center(Files { ..five_infants.files(), breaks }, () => {
-    expect run_command("center") == CommandResult {
-      exit_code: 2,
-      stderr: `breaks.csv: the "start 2" column would go unread. `
-        + "Give each stay or break a row of its own\n"
-        + "ratio-audit: nothing was audited. Correct the above and try again\n",
-    }
-  })
+  expect_refusal(
+    Files { ..five_infants.files(), breaks },
+    `breaks.csv: the "start 2" column would go unread. Give each stay or break a row of its own`,
+  )
 }
 
 test "a cell can't forge a line of a refusal" with scenarios {
@@ -414,16 +421,6 @@ test "the help gives each file's headings" with scenarios {
   })
 }
 
-fn expect_triage(files: Files, exit_code: u8, report: Str) {
-  with_center(files, () => {
-    for command in ["--triage center", "center --triage"] {
-      expect run_command(command) == CommandResult { exit_code, stdout: "{report}\n" }
-    }
-
-    expect run_command("center").exit_code == exit_code
-  })
-}
-
 test "--triage confirms only what a blank sign-out can't explain" with scenarios {
   rows = Rows {
     ..five_infants,
@@ -431,7 +428,7 @@ test "--triage confirms only what a blank sign-out can't explain" with scenarios
     breaks: "2027-01-05,Jo,12:00,12:30",
   }
 
-  expect_triage(rows.files(), 1, """
+  expect_report(rows.files(), "--triage", 1, """
     2027-01-05 Infants: short from 12:00 to 12:30 (30 min)
       12:00-12:30  required 2, on duty 0; 5 children at 1:4, set by Ava (7 months)
       check staff.csv line 3
@@ -476,7 +473,7 @@ test "--triage confirms all of a sound record, and totals each room" with scenar
     breaks: "2027-01-06,Sam,14:00,14:15",
   }
 
-  expect_triage(rows.files(), 1, """
+  expect_report(rows.files(), "--triage", 1, """
     2027-01-05 Wobblers: short from 08:00 to 08:10 (10 min)
       08:00-08:10  required 1, on duty 0; 1 child at 1:4, set by Ava (7 months)
 
@@ -513,7 +510,7 @@ test "--triage cuts the figures to fit, and skips an adult on a sure break" with
       """,
   }
 
-  expect_triage(rows.files(), 1, """
+  expect_report(rows.files(), "--triage", 1, """
     2027-01-05 Infants: short from 16:10 to 16:15 (5 min)
       16:10-16:15  required 2, on duty 0; 5 children at 1:4, set by Ava (7 months)
       check attendance.csv line 6
@@ -562,7 +559,7 @@ test "--triage doubts people in two rooms, and totals a row over both" with scen
     breaks: "2027-01-05,Sam,12:00,12:40",
   }
 
-  expect_triage(rows.files(), 1, """
+  expect_report(rows.files(), "--triage", 1, """
     2027-01-05 Wobblers: short from 12:30 to 12:40 (10 min)
       12:30-12:40  required 1, on duty 0; 1 child at 1:4, set by Ben (8 months)
 
@@ -623,7 +620,7 @@ test "--triage doubts ages and repeated names" with scenarios {
     staff: "2027-01-05,Jo,Preschool,08:05,17:00",
   }
 
-  expect_triage(rows.files(), 1, """
+  expect_report(rows.files(), "--triage", 1, """
     2027-01-05 Preschool: short from 08:00 to 08:05 (5 min)
       08:00-08:05  required 2, on duty 0; 5 children at 1:4, set by Kit (age unknown)
       check children.csv line 6
@@ -667,7 +664,7 @@ test "--triage adds nothing if there's no shortage" with scenarios {
     breaks: "2027-01-05,Pat,12:00,12:30",
   }
 
-  expect_triage(rows.files(), 3, """
+  expect_report(rows.files(), "--triage", 3, """
     Problems in the records
       staff.csv line 4: "out" is before "in" (going past midnight takes two rows). Flo isn't counted by this row, or in any other room, on 2027-01-05 from 00:00 to 24:00
       breaks.csv line 2: Pat's break on 2027-01-05 is outside their time in the rooms. Check the name and the times, and remove the row if both are right
@@ -699,7 +696,7 @@ test "--triage takes a table that tightens with age as written" with scenarios {
     breaks: "2027-01-05,Jo,10:00,noon",
   }
 
-  expect_triage(rows.files(), 1, """
+  expect_report(rows.files(), "--triage", 1, """
     2027-01-05 Mixed: short from 08:00 to 09:00 (1 h)
       08:00-09:00  required 2, on duty 1 (Jo); 3 children at 1:2, set by Fay (22 months)
 
@@ -750,7 +747,7 @@ test "--triage judges dozens of doubts at once" with scenarios {
       + " from 08:00 to 24:00"
   })
 
-  expect_triage(rows.files(), 1, """
+  expect_report(rows.files(), "--triage", 1, """
     2027-01-05 Preschool: short from 08:00 to 08:15 (15 min)
       08:00-08:15  required 4, on duty 0; 36 children at 1:10, set by Child 01 (48 months)
       check {places.join(", ")}
@@ -807,14 +804,6 @@ const two_rooms = Rows {
 
 const a_break_each = "2027-01-05,Jo,12:00,12:30\n2027-01-05,Sam,13:00,13:45"
 
-fn expect_room(files: Files, option: Str, exit_code: u8, report: Str) {
-  with_center(files, () => {
-    for command in ["{option} center", "center {option}"] {
-      expect run_command(command) == CommandResult { exit_code, stdout: "{report}\n" }
-    }
-  })
-}
-
 test "--room shows one room's shortages, and keeps the center's days" with scenarios {
   rows = Rows {
     ..two_rooms,
@@ -823,7 +812,7 @@ test "--room shows one room's shortages, and keeps the center's days" with scena
     breaks: a_break_each,
   }
 
-  expect_room(rows.files(), "--room Infants", 1, """
+  expect_report(rows.files(), "--room Infants", 1, """
     2027-01-05 Infants: short from 12:00 to 12:30 (30 min)
       12:00-12:30  required 1, on duty 0; 1 child at 1:4, set by Ava (7 months)
 
@@ -841,7 +830,7 @@ test "--room ignores capitals and spaces, and is all clear beside a short room" 
     breaks: "2027-01-05,Sam,13:00,13:45",
   }
 
-  expect_room(rows.files(), "--room ' blue  ROOM'", 0, """
+  expect_report(rows.files(), "--room ' blue  ROOM'", 0, """
     Audited 1 day (2027-01-05), Blue Room only.
     Blue Room was never short of adults.
     """)
@@ -854,7 +843,7 @@ test "--room counts the problems that it leaves out" with scenarios {
     staff: "2027-01-05,Jo,Infants,08:00,17:00\n2027-01-05,Sam,Toddlers,,17:00",
   }
 
-  expect_room(rows.files(), "--room Infants", 1, """
+  expect_report(rows.files(), "--room Infants", 1, """
     2027-01-05 Infants: short from 17:00 to 24:00 (7 h)
       17:00-24:00  required 1, on duty 0; 1 child at 1:4, set by Ava (7 months)
 
@@ -870,7 +859,7 @@ test "--room counts the problems that it leaves out" with scenarios {
 
 test "--room lists a break's problem, which names no room" with scenarios {
   breaks = "2027-01-05,Jo,12:00,12:30\n2027-01-05,Lee,10:00,10:15"
-  expect_room(Rows { ..two_rooms, breaks }.files(), "--room Toddlers", 3, """
+  expect_report(Rows { ..two_rooms, breaks }.files(), "--room Toddlers", 3, """
     Problems in the records
       breaks.csv line 3: Lee's break on 2027-01-05 is outside their time in the rooms. Check the name and the times, and remove the row if both are right
 
@@ -888,7 +877,7 @@ test "--room with --triage totals just that room" with scenarios {
     breaks: a_break_each,
   }
 
-  expect_room(rows.files(), "--triage --room infants", 1, """
+  expect_report(rows.files(), "--triage --room infants", 1, """
     2027-01-05 Infants: short from 12:00 to 12:30 (30 min)
       12:00-12:30  required 1, on duty 0; 1 child at 1:4, set by Ava (7 months)
 
@@ -917,7 +906,7 @@ test "--room with --triage totals just that room" with scenarios {
 
 test "--room finds a room that only staff.csv names" with scenarios {
   rows = Rows { ..two_rooms, staff: "{two_rooms.staff}\n2027-01-05,Kim,Gym,09:00,10:00" }
-  expect_room(rows.files(), "--room gym", 3, """
+  expect_report(rows.files(), "--room gym", 3, """
     Problems in the records
       staff.csv line 4: Gym had staff on 2027-01-05, but no child signed in. Is a sheet missing?
 
@@ -966,7 +955,7 @@ test "the help gives --room" with scenarios {
 
 test "problems that are all in other rooms leave a room all clear" with scenarios {
   rows = Rows { ..two_rooms, staff: "{two_rooms.staff}\n2027-01-05,Kim,Toddlers,09:00," }
-  expect_room(rows.files(), each("--room Infants", "--room Infants --triage"), 0, """
+  expect_report(rows.files(), each("--room Infants", "--room Infants --triage"), 0, """
     Audited 1 day (2027-01-05), Infants only.
     Infants was never short of adults.
     Left out 1 problem in other rooms.
@@ -975,7 +964,7 @@ test "problems that are all in other rooms leave a room all clear" with scenario
 
 test "an adult who is also in a room that's left out still counts in neither" with scenarios {
   rows = Rows { ..two_rooms, staff: "{two_rooms.staff}\n2027-01-05,Jo,Toddlers,09:00,10:00" }
-  expect_room(rows.files(), "--room Infants --triage", 1, """
+  expect_report(rows.files(), "--room Infants --triage", 1, """
     2027-01-05 Infants: may be short from 09:00 to 10:00 (1 h)
       check staff.csv line 2, staff.csv line 4
 
@@ -1000,7 +989,7 @@ test "--room lists the problems of a whole file, the ratios and the children" wi
   // Line 3 of staff.csv is another room's, which mustn't hide line 3 of other files.
   rows = Rows { ..two_rooms, ratios: "0,4\n18,3", children: "Ava,2026-06-01\nBen,", attendance: "" }
 
-  expect_room(rows.files(), "--room Infants", 3, """
+  expect_report(rows.files(), "--room Infants", 3, """
     Problems in the records
       ratios.csv line 3: this ratio is stricter than a younger child's. The youngest child still sets the ratio
       children.csv line 3: "born" is blank. Ben counts as a newborn
@@ -1021,7 +1010,7 @@ test "--room lists another room's problem with an adult who is here that day" wi
     staff: "{two_rooms.staff}\n2027-01-05,Jo,Toddlers,07:00,",
   }
 
-  expect_room(rows.files(), "--room Infants", 1, """
+  expect_report(rows.files(), "--room Infants", 1, """
     2027-01-05 Infants: short from 08:00 to 17:00 (9 h)
       08:00-17:00  required 1, on duty 0; 1 child at 1:4, set by Ava (7 months)
 
@@ -1046,7 +1035,7 @@ test "--room lists the missing birth date of a child who is here on any day" wit
     staff: "{two_rooms.staff}\n2027-01-06,Jo,Infants,08:00,17:00",
   }
 
-  expect_room(rows.files(), "--room Infants", 3, """
+  expect_report(rows.files(), "--room Infants", 3, """
     Problems in the records
       attendance.csv line 4: Cy isn't in children.csv, and counts as a newborn
 
@@ -1063,7 +1052,7 @@ test "--room leaves out its adult's other days, and another room's missing sheet
     staff: "{two_rooms.staff}\n2027-01-05,Jo,Gym,17:00,18:00\n2027-01-06,Jo,Toddlers,08:00,",
   }
 
-  expect_room(rows.files(), "--room Infants", 0, """
+  expect_report(rows.files(), "--room Infants", 0, """
     Audited 2 days (2027-01-05 to 2027-01-06), Infants only.
     Infants was never short of adults.
     Left out 2 problems in other rooms.
@@ -1077,7 +1066,7 @@ test "a misspelled room doesn't leave the real one all clear" with scenarios {
   )
 
   rows = Rows { ..five_infants, attendance, staff: "2027-01-05,Jo,Infants,08:00,17:00" }
-  expect_room(rows.files(), each("--room Infants", "--room Infants --triage"), 3, """
+  expect_report(rows.files(), each("--room Infants", "--room Infants --triage"), 3, """
     Problems in the records
       attendance.csv line 6: Infant has children, but staff.csv never names it. Check the room's name
 
@@ -1097,7 +1086,7 @@ const one_infant = Rows {
 
 test "a noon arrival typed as 12:00 AM doesn't cover the morning" with scenarios {
   rows = Rows { ..one_infant, staff: "2027-01-05,Jo,Infants,12:00 AM,5:00 PM" }
-  expect_report(rows.files(), 1, """
+  expect_report(rows.files(), "", 1, """
     2027-01-05 Infants: short from 08:00 to 17:00 (9 h)
       08:00-17:00  required 1, on duty 0; 1 child at 1:4, set by Ava (7 months)
 
@@ -1119,13 +1108,7 @@ test "a lunch break typed with AM lasts all day" with scenarios {
 }
 
 fn expect_joined_rows(files: Files, place: Str) {
-  with_center(files, () => {
-    expect run_command("center") == CommandResult {
-      exit_code: 2,
-      stderr: "{place}: a quote mark here joins the next row to this one\n"
-        + "ratio-audit: nothing was audited. Correct the above and try again\n",
-    }
-  })
+  expect_refusal(files, "{place}: a quote mark here joins the next row to this one")
 }
 
 test "ditto marks can't hide a ratio" with scenarios {
@@ -1162,7 +1145,7 @@ test "a.m. and p.m. are read, and so is a note of several lines" with scenarios 
   }
 
   children = "child,born,notes\nAva,2026-06-01,\"Allergies:\nnuts, eggs, milk\"\n"
-  expect_report(Files { ..rows.files(), children }, 1, """
+  expect_report(Files { ..rows.files(), children }, "", 1, """
     2027-01-05 Infants: short from 16:30 to 17:00 (30 min)
       16:30-17:00  required 1, on duty 0; 1 child at 1:4, set by Ava (7 months)
 
