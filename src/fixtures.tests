@@ -28,3 +28,38 @@ pub fn Rows.files(self) -> Files {
 }
 
 pub fn Rows.records(self) -> Records { Records.read(@files(), utc()) }
+
+pub const ava_all_day = "2027-01-05,Ava,Red,08:00,16:00"
+
+pub const usual_ratios = "0,4\n18,6\n36,10"
+pub const jo_all_day = "2027-01-05,Jo,Infants,07:00,18:00"
+
+// Five infants at 1:4, who need two adults from 08:00 to 17:00, and have Jo and Sam.
+pub const five_infants = Rows {
+  ratios: usual_ratios,
+  children: "Ava,2026-06-01\nBen,2026-04-10\nCy,2026-03-02\nDee,2026-02-20\nEli,2026-01-15",
+  attendance: """
+    2027-01-05,Ava,Infants,08:00,17:00
+    2027-01-05,Ben,Infants,08:00,17:00
+    2027-01-05,Cy,Infants,08:00,17:00
+    2027-01-05,Dee,Infants,08:00,17:00
+    2027-01-05,Eli,Infants,08:00,17:00
+    """,
+  staff: "{jo_all_day}\n2027-01-05,Sam,Infants,07:00,18:00",
+}
+
+// Ava is there from 08:00 to 17:00, with Jo.
+pub const one_infant = Rows {
+  ratios: usual_ratios,
+  children: "Ava,2026-06-01\nBen,2025-03-14",
+  attendance: "2027-01-05,Ava,Infants,08:00,17:00",
+  staff: jo_all_day,
+}
+
+// An infant with Jo and a toddler with Sam, from 08:00 to 17:00.
+pub const two_rooms = Rows {
+  ratios: usual_ratios,
+  children: "Ava,2026-06-01\nBen,2025-03-14",
+  attendance: "2027-01-05,Ava,Infants,08:00,17:00\n2027-01-05,Ben,Toddlers,08:00,17:00",
+  staff: "2027-01-05,Jo,Infants,08:00,17:00\n2027-01-05,Sam,Toddlers,08:00,17:00",
+}
