@@ -2,7 +2,7 @@
 // one topic, with the helpers here.
 
 import server/scenarios { CommandResult, run_command, write_file }
-import ./fixtures { Rows, ava_all_day }
+import ./fixtures { Rows, ava_all_day, usual_ratios }
 
 // Plays the scene on a simulated machine that has these files in the folder "center".
 pub fn with_center(files: Files, scene: fn()) {
@@ -116,6 +116,27 @@ test "every shortage and problem of several days and rooms is printed, in order"
     Audited 3 days (2027-01-05 to 2027-01-08).
     Found 4 shortages, 2 h 30 min 1 s in all.
     Correct the 4 problems in the records and audit again, as the result may change.
+    """)
+}
+
+test "twins born on the 31st keep the younger ratio until the 1st, and the first by name sets it"
+    with scenarios {
+  dates = ["2027-02-28", "2027-03-01"]
+  names = ["Zoe", "Mia", "Ben", "Cy", "Dee"]
+  stays = dates.flat_map(date => names.map(name => "{date},{name},Toddlers,08:00,12:00"))
+  rows = Rows {
+    ratios: usual_ratios,
+    children: "Zoe,2025-08-31\nMia,2025-08-31\nBen,2025-03-14\nCy,2025-02-01\nDee,2025-01-10",
+    attendance: stays.join("\n"),
+    staff: dates.map(date => "{date},Jo,Toddlers,08:00,12:00").join("\n"),
+  }
+
+  expect_report(rows.files(), "", 1, """
+    2027-02-28 Toddlers: short from 08:00 to 12:00 (4 h)
+      08:00-12:00  required 2, on duty 1 (Jo); 5 children at 1:4, set by Mia (17 months)
+
+    Audited 2 days (2027-02-28 to 2027-03-01).
+    Found 1 shortage, 4 h in all.
     """)
 }
 

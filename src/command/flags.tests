@@ -1,8 +1,9 @@
 // Tests the command on problems that are flagged, such as doubtful names and stray breaks.
 
 import server/scenarios { run_command }
-import /src/fixtures { Rows, ava_all_day, five_infants }
+import /src/fixtures { Rows, ava_all_day, five_infants, one_infant }
 import /src/main { expect_report, with_center }
+import /src/records { Files }
 
 test "a problem in the records is never all clear, and can't hold a terminal escape"
     with scenarios {
@@ -13,6 +14,16 @@ test "a problem in the records is never all clear, and can't hold a terminal esc
     expect result.stdout.starts_with("Problems in the records\n  staff.csv line 3: \"out\" is c,")
     expect result.stdout.contains("Found no shortages, but the records don't rule them out.")
   })
+}
+
+test "records with no attendance are never all clear" with scenarios {
+  expect_report(Rows { ..one_infant, attendance: "", staff: "" }.files(), "", 3, """
+    Problems in the records
+      attendance.csv: no child ever signed in
+
+    Found no shortages, but the records don't rule them out.
+    Correct the 1 problem in the records and audit again, as the result may change.
+    """)
 }
 
 test "two children with one name both count" with scenarios {
@@ -55,6 +66,24 @@ test "nor does another keyboard's apostrophe, hyphen or capital" with scenarios 
     result = run_command("center")
     expect result.exit_code == 1 and result.stdout.contains("{other} is in both Blue and Red")
   })
+}
+
+test "a name that's typed three ways in a spreadsheet's export is one adult" with scenarios {
+  staff = "\u{feff},,,,,\r\nOut,In,Initials,Room,Adult,Date\r\n"
+    + "17:00,08:00,JO,In\u{200b}fants,Jo-Ann O'Neil,2027-01-05\r\n,,,,,\r\n"
+    + "10:00,09:00,JO,Infants,Jo-Ann\u{a0}O'Neil,2027-01-05\r\n"
+  rows = Rows { ..one_infant, breaks: "2027-01-05,jo\u{2011}ann  O\u{2019}NEIL,12:00,12:30" }
+  expect_report(Files { ..rows.files(), staff }, "", 1, """
+    2027-01-05 Infants: short from 12:00 to 12:30 (30 min)
+      12:00-12:30  required 1, on duty 0; 1 child at 1:4, set by Ava (7 months)
+
+    Problems in the records
+      staff.csv line 5: Jo-Ann O'Neil is in Infants twice on 2027-01-05 from 09:00 to 10:00 (see line 3). Counted once
+
+    Audited 1 day (2027-01-05).
+    Found 1 shortage, 30 min in all.
+    Correct the 1 problem in the records and audit again, as the result may change.
+    """)
 }
 
 test "rooms whose names differ only at the end don't share their adults" with scenarios {

@@ -1,7 +1,7 @@
 // Tests the command on input that stops the audit.
 
 import server/scenarios { CommandResult, run_command }
-import /src/fixtures { Rows, five_infants, one_infant }
+import /src/fixtures { Rows, five_infants, one_infant, two_rooms }
 import /src/main { expect_refusal, with_center }
 import /src/records { Files }
 
@@ -77,4 +77,14 @@ test "ditto marks can't hide a break, from the headings or by its date" with sce
   )
 
   expect_joined_rows(Files { ..one_infant.files(), breaks }, "breaks.csv line {line}")
+}
+
+test "nor can other stray quotes hide a child" with scenarios {
+  attendance = """
+    date,child,room,in,out,note
+    2027-01-05,Ava,Infants,08:00,17:00,"late
+    2027-01-05,Ben,Toddlers,08:00,17:00,late"
+    """
+
+  expect_joined_rows(Files { ..two_rooms.files(), attendance }, "attendance.csv line 2")
 }

@@ -210,6 +210,32 @@ test "--room lists the missing birth date of a child who is here on any day" wit
     """)
 }
 
+test "--room lists a birth date that's too late only if the child is here before it"
+    with scenarios {
+  rows = Rows {
+    ..two_rooms,
+    children: "{two_rooms.children}\nEve,2027-01-06\nKit,2027-01-07",
+    attendance: """
+      {two_rooms.attendance}
+      2027-01-05,Eve,Toddlers,08:00,17:00
+      2027-01-05,Kit,Toddlers,08:00,17:00
+      2027-01-06,Eve,Infants,08:00,17:00
+      2027-01-06,Kit,Infants,08:00,17:00
+      """,
+    staff: "{two_rooms.staff}\n2027-01-06,Jo,Infants,08:00,17:00",
+  }
+
+  expect_report(rows.files(), "--room Infants", 3, """
+    Problems in the records
+      attendance.csv line 5: Kit is born on 2027-01-07 by children.csv line 5, and counts as a newborn before that
+
+    Audited 2 days (2027-01-05 to 2027-01-06), Infants only.
+    Found no shortages, but the records don't rule them out.
+    Correct the 1 problem in the records and audit again, as the result may change.
+    Left out 1 problem in other rooms.
+    """)
+}
+
 test "--room leaves out its adult's other days, and another room's missing sheet" with scenarios {
   rows = Rows {
     ..two_rooms,

@@ -114,6 +114,50 @@ test "a.m. and p.m. are read, and so is a note of several lines" with scenarios 
     """)
 }
 
+test "a fraction of a second, a word after a time and a break of no length are each flagged"
+    with scenarios {
+  staff = """
+    2027-01-05,Jo,Infants,08:00,17:00
+    2027-01-05,Sam,Infants,08:00:00.5,12:00
+    2027-01-05,Flo,Infants,13:00,17:00 sharp
+    """
+
+  expect_report(
+    Rows { ..one_infant, staff, breaks: "2027-01-05,Jo,12:00,12:00" }.files(),
+    "",
+    3,
+    """
+      Problems in the records
+        staff.csv line 3: "in" is 08:00:00.5, which isn't a time such as 07:45, 16:30:15 or 4:30 PM. Sam isn't counted by this row, or in any other room, on 2027-01-05 from 00:00 to 12:00
+        staff.csv line 4: "out" is 17:00 sharp, which ends with something other than AM, PM or the zone that was in use. Flo isn't counted by this row, or in any other room, on 2027-01-05 from 13:00 to 24:00
+        breaks.csv line 2: the two times are the same, so this row covers no time
+
+      Audited 1 day (2027-01-05).
+      Found no shortages, but the records don't rule them out.
+      Correct the 3 problems in the records and audit again, as the result may change.
+      """,
+  )
+}
+
+test "a shortage that runs past midnight is two, one under each date" with scenarios {
+  rows = Rows {
+    ..one_infant,
+    attendance: "2027-01-05,Ava,Night,20:00,24:00\n2027-01-06,Ava,Night,00:00,06:00",
+    staff: "2027-01-05,Jo,Night,20:00,23:50\n2027-01-06,Sam,Night,00:05:30,06:00",
+  }
+
+  expect_report(rows.files(), "", 1, """
+    2027-01-05 Night: short from 23:50 to 24:00 (10 min)
+      23:50-24:00  required 1, on duty 0; 1 child at 1:4, set by Ava (7 months)
+
+    2027-01-06 Night: short from 00:00 to 00:05:30 (5 min 30 s)
+      00:00-00:05:30  required 1, on duty 0; 1 child at 1:4, set by Ava (7 months)
+
+    Audited 2 days (2027-01-05 to 2027-01-06).
+    Found 2 shortages, 15 min 30 s in all.
+    """)
+}
+
 test "a gap is found in the hour that's repeated when the clocks go back" with scenarios {
   rows = Rows {
     attendance: "2026-10-31,Ava,Red,20:00,24:00\n2026-11-01,Ava,Red,00:00,06:00",

@@ -236,6 +236,33 @@ test "--triage doubts ages and repeated names" with scenarios {
     """)
 }
 
+test "--triage checks every line of a name that's listed three times" with scenarios {
+  rows = Rows {
+    ratios: usual_ratios,
+    children: "Lou,2023-01-10\nLou,2026-06-01\nLou,2025-03-01",
+    attendance: "2027-01-05,Lou,Mixed,08:00,12:00",
+    staff: "2027-01-05,Jo,Mixed,08:10,12:00",
+  }
+
+  expect_report(rows.files(), "--triage", 1, """
+    2027-01-05 Mixed: short from 08:00 to 08:10 (10 min)
+      08:00-08:10  required 1, on duty 0; 1 child at 1:4, set by Lou (7 months)
+      check children.csv line 2, children.csv line 3, children.csv line 4
+
+    By room
+      Mixed: 10 min confirmed, none in doubt
+
+    Problems in the records
+      children.csv line 3: Lou is also on line 2. Both get the younger age, and both count while their stays overlap
+      children.csv line 4: Lou is also on line 3. Both get the younger age, and both count while their stays overlap
+
+    Audited 1 day (2027-01-05).
+    Found 1 shortage, 10 min in all.
+    Of that: 10 min confirmed, none in doubt.
+    Correct the 2 problems in the records and audit again, as the result may change.
+    """)
+}
+
 test "--triage adds nothing if there's no shortage" with scenarios {
   rows = Rows {
     ..five_infants,
