@@ -52,91 +52,79 @@ pub fn Row.problem(self, message: Str) -> Problem {
 // Passes each row that isn't blank to `handle`. Returns the problems that `handle` failed with, and
 // any that leave part of the file unread.
 pub fn Sheet.each_row(self, text: Str, handle: fn(Row) fails Problem) -> List<Problem> {
-  // A lone CR in a cell is a space, unless nothing else parts the file's lines.
-  line_end: Ascii = if text.trim().has('\n') { '\n' } else { '\r' }
-  var problems = List<Problem>()
+  var problems = List<Problem>(), reader = SheetReader.new(self, text)
   {
-    var reader = csv.reader(text, ',')
-    headings: List<Text> = if @next_filled_row(edit reader, line_end) {
-      reader.row.map(cell => as_seen(cell))
-    } else {
-      []
+    headings = reader.read_headings()
+    if @numbered_time_problem(headings) is some(problem) { problems.push(problem) }
+
+    positions = @find_columns(headings)
+    while reader.next_row(positions) is some(row) {
+      handle(row) catch problem { problems.push(problem) }
     }
-
-    if headings.first_where(heading => @is_numbered_time(heading)) is some(heading) {
-      message = "the \"{heading}\" column would go unread. Give each stay or break a row of its own"
-      problems.push(Problem { sheet: self, line: none, message })
-    }
-
-    positions = @find_columns(headings.map(heading => heading.lower_ascii()))
-    while @next_filled_row(edit reader, line_end) {
-      if reader.row.size != headings.size {
-        fail csv.ParseError { line: reader.line, kind: :wrong_cell_count }
-      }
-
-      if @joins_dated_rows(reader.row) { fail @joined_rows(reader.line) }
-
-      cells = positions.map(position => as_seen(reader.row[position]))
-      handle(Row { sheet: self, line: reader.line, cells }) catch problem { problems.push(problem) }
-    }
-  } catch e {
-    problems.push(match e {
-      Problem(problem) => problem
-      csv.ParseError(bad) => Problem {
-        sheet: self,
-        line: bad.line,
-        message: "{bad.kind.message()}",
-      }
-    })
+  } catch problem {
+    problems.push(problem)
   }
 
   problems
 }
 
-fn Sheet.joined_rows(self, line: Size) -> Problem {
-  Problem { sheet: self, line, message: "a quote mark here joins the next row to this one" }
+// Reads a file's headings and then its rows, and fails with a Problem wherever the CSV is broken.
+// `width` is the number of headings, once they've been read.
+type SheetReader { sheet: Sheet, source: csv.Reader, line_end: Ascii, width: Size? = none }
+
+fn SheetReader.new(sheet: Sheet, text: Str) -> SheetReader {
+  // A lone CR in a cell is a space, unless nothing else parts the file's lines.
+  line_end: Ascii = if text.trim().has('\n') { '\n' } else { '\r' }
+  SheetReader { sheet, source: csv.reader(text, ','), line_end }
 }
 
-// Returns false if only blank rows were left. Fails at any row that ditto marks have joined.
-fn Sheet.next_filled_row(self, edit reader: csv.Reader, line_end: Ascii) -> Bool {
-  while reader.next() {
-    if reader.row.any(cell => runs_on_from_ditto(cell, line_end)) { fail @joined_rows(reader.line) }
-    if reader.row.any(cell => not as_seen(cell).is_empty()) { return true }
+fn SheetReader.read_headings(edit self) -> List<Text> {
+  if not @advance_past_blanks() { return [] }
+
+  @width = @source.row.size
+  @source.row.map(cell => as_seen(cell))
+}
+
+// Returns the cells at these positions, or none at the end of the file.
+fn SheetReader.next_row(edit self, positions: [Size]) -> Row? {
+  if not @advance_past_blanks() { return none }
+  if @source.row.size != @width { fail @broken_csv(@source.line, :wrong_cell_count) }
+
+  cells = positions.map(position => as_seen(@source.row[position]))
+  Row { sheet: @sheet, line: @source.line, cells }
+}
+
+// Returns false if only blank rows were left.
+fn SheetReader.advance_past_blanks(edit self) -> Bool {
+  while @advance() {
+    if @source.row.any(cell => not as_seen(cell).is_empty()) { return true }
   }
 
   false
 }
 
-// Other headings may repeat, but a second "start" could hold a break that would go unread.
-fn Sheet.find_columns(self, headings: [Text]) -> List<Size> {
-  @columns.split(',').map(column => {
-    if headings.count(heading => heading == column) > 1 {
-      fail Problem { sheet: self, line: none, message: "there's more than one \"{column}\" column" }
-    }
+// Moves on by one row as it was typed, so it refuses several that quotes have made into one.
+// Returns false at the end of the file.
+fn SheetReader.advance(edit self) -> Bool {
+  has_row = @source.next() catch e { fail @broken_csv(e.line, e.kind) }
+  if has_row and @has_joined_rows() {
+    message = "a quote mark here joins the next row to this one"
+    fail Problem { sheet: @sheet, line: @source.line, message }
+  }
 
-    headings.find_where(heading => heading == column) else fail Problem {
-      sheet: self,
-      line: none,
-      message: "there's no \"{column}\" column. The first line should be {@columns}",
-    }
-  })
+  has_row
 }
 
-const time_columns: List<Text> = ["in", "out", "start", "end"]
-
-// A heading such as "start 2" or "Out (2)" is for a second break or stay in the same row.
-fn Sheet.is_numbered_time(self, heading: Str) -> Bool {
-  time_columns.any(column => {
-    @columns.split(',').has(column)
-      and heading.lower_ascii().strip_prefix(column) is some(rest)
-      and is_numbering(rest.char_list())
-  })
+fn SheetReader.broken_csv(self, line: Size, kind: csv.ErrorKind) -> Problem {
+  Problem { sheet: @sheet, line, message: "{kind.message()}" }
 }
 
-fn is_numbering(characters: [Char]) -> Bool {
-  characters.any(character => unicode.is_digit(character)) and characters.all(character => {
-    unicode.is_digit(character) or character == ' ' or unicode.is_punctuation_or_symbol(character)
-  })
+// Ditto marks are recognized anywhere. Other stray quotes are only inferred, from lines that look
+// like whole rows, so that's left to rows that are as wide as the headings.
+fn SheetReader.has_joined_rows(self) -> Bool {
+  cells = @source.row
+  cells.any(cell => runs_on_from_ditto(cell, @line_end))
+    or (cells.size == @width and @sheet.joins_dated_rows(cells))
 }
 
 // Two ditto marks make one quoted cell of the lines between them. Its opening quote stands alone,
@@ -156,6 +144,45 @@ fn Sheet.joins_dated_rows(self, cells: [Text]) -> Bool {
   })
 
   dated_rows > 1
+}
+
+// Other headings may repeat, but a second "start" could hold a break that would go unread.
+fn Sheet.find_columns(self, headings: [Text]) -> List<Size> {
+  lowered = headings.map(heading => heading.lower_ascii())
+  @columns.split(',').map(column => {
+    if lowered.count(heading => heading == column) > 1 {
+      fail Problem { sheet: self, line: none, message: "there's more than one \"{column}\" column" }
+    }
+
+    lowered.find_where(heading => heading == column) else fail Problem {
+      sheet: self,
+      line: none,
+      message: "there's no \"{column}\" column. The first line should be {@columns}",
+    }
+  })
+}
+
+fn Sheet.numbered_time_problem(self, headings: [Text]) -> Problem? {
+  heading = try headings.first_where(each => @is_numbered_time(each))
+  message = "the \"{heading}\" column would go unread. Give each stay or break a row of its own"
+  Problem { sheet: self, line: none, message }
+}
+
+const time_columns: List<Text> = ["in", "out", "start", "end"]
+
+// A heading such as "start 2" or "Out (2)" is for a second break or stay in the same row.
+fn Sheet.is_numbered_time(self, heading: Str) -> Bool {
+  time_columns.any(column => {
+    @columns.split(',').has(column)
+      and heading.lower_ascii().strip_prefix(column) is some(rest)
+      and is_numbering(rest.char_list())
+  })
+}
+
+fn is_numbering(characters: [Char]) -> Bool {
+  characters.any(character => unicode.is_digit(character)) and characters.all(character => {
+    unicode.is_digit(character) or character == ' ' or unicode.is_punctuation_or_symbol(character)
+  })
 }
 
 // Returns what a person sees in a cell: its words, with one plain space between them. Pasted text

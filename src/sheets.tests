@@ -117,6 +117,12 @@ test "so are those that join blank rows, or lines that end in a lone CR" {
   expect rows_read(:children, text) is none
 }
 
+test "other stray quotes that leave too few cells are reported as that" {
+  text = "date,adult,start,end,note\n2027-01-05,Jo,\"8:00,9:00,\n2027-01-05,Al,8:00,9:00,late\""
+  expect Sheet.breaks.each_row(text, _ => {}).map(problem => problem.describe())
+    == ["breaks.csv line 2: a row has a different number of cells than the header"]
+}
+
 test "a spreadsheet's note of several lines is no reason to refuse a file" {
   note =
     each("late\nagain", "a, b, c, d, e, f\ng, h, i, j, k, l", "Ill since\n2027-01-04, with a cold")
