@@ -7,7 +7,7 @@ import time
 import unicode
 import ./ratios { Band, Ratios }
 import ./room { Listings }
-import ./sheets { Problem, Row, Sheet, as_seen, in_file_order }
+import ./sheets { Layout, Problem, Row, Sheet, as_seen, in_file_order }
 import ./spans { Second, Span }
 import ./wall_clock { WallClock }
 
@@ -69,8 +69,8 @@ pub fn Records.read(files: Files, clock: WallClock) -> Records {
   var findings = Findings {}
   usable_ratios = read_ratios(files.ratios, edit findings)
   births = read_births(files.children, edit findings)
-  attendance = read_visits(child_layout, files.attendance, clock, edit findings)
-  shifts = read_visits(shift_layout, files.staff, clock, edit findings)
+  attendance = read_visits(:stay, files.attendance, clock, edit findings)
+  shifts = read_visits(:shift, files.staff, clock, edit findings)
   breaks = read_breaks(files.breaks, clock, edit findings)
   if not findings.fatal.is_empty() { fail Unusable { problems: in_file_order(findings.fatal) } }
 
@@ -206,31 +206,11 @@ fn Birth.is_later_than(self, other: Birth) -> Bool {
   other.born is some(other_date) and (@born is none or @born is some(date) and date > other_date)
 }
 
-// Where a file keeps the parts of an Entry, and how the report says that a doubtful one is treated.
-data Layout { sheet: Sheet, person: Str, start: Str, end: Str, if_doubtful: Str }
-
-const child_layout = Layout {
-  sheet: :attendance,
-  person: "child",
-  start: "in",
-  end: "out",
-  if_doubtful: "counts as present",
-}
-
-const shift_layout = Layout {
-  sheet: :staff,
-  person: "adult",
-  start: "in",
-  end: "out",
-  if_doubtful: "isn't counted by this row, or in any other room,",
-}
-
-const break_layout = Layout {
-  sheet: :breaks,
-  person: "adult",
-  start: "start",
-  end: "end",
-  if_doubtful: "counts as on a break",
+// How the report says that a doubtful row is treated.
+table if_doubtful(layout: Layout) -> Str {
+  :stay  => "counts as present"
+  :shift => "isn't counted by this row, or in any other room,"
+  :pause => "counts as on a break"
 }
 
 fn read_visits(
@@ -259,7 +239,7 @@ fn read_breaks(text: Str, clock: WallClock, edit findings: Findings) -> List<Ent
 
   var breaks = List<Entry>()
   fatal = Sheet.breaks.each_row(text, row => {
-    breaks.push(read_entry(row, break_layout, clock, edit findings.flagged))
+    breaks.push(read_entry(row, :pause, clock, edit findings.flagged))
   })
 
   findings.fatal.extend(fatal)
@@ -310,7 +290,8 @@ fn read_entry(row: Row, layout: Layout, clock: WallClock, edit flagged: List<Pro
 
   if not doubts.is_empty() {
     when = "on {date} {clock.show_span(date, span)}"
-    flagged.push(row.problem("{doubts.join(", and ")}. {person.shown} {layout.if_doubtful} {when}"))
+    assumed = "{person.shown} {if_doubtful(layout)} {when}"
+    flagged.push(row.problem("{doubts.join(", and ")}. {assumed}"))
   } else if span.from == span.to {
     flagged.push(row.problem("the two times are the same, so this row covers no time"))
   }

@@ -14,6 +14,13 @@ pub table Sheet | columns: Str {
 
 pub fn Sheet.file_name(self) -> Text { "{@name}.csv" }
 
+// The kinds of row that have two times, each with its file and the headings of its parts.
+pub table Layout | sheet: Sheet | person: Str | start: Str | end: Str {
+  stay           | :attendance  | "child"     | "in"       | "out"
+  shift          | :staff       | "adult"     | "in"       | "out"
+  pause          | :breaks      | "adult"     | "start"    | "end"
+}
+
 pub data RowId { sheet: Sheet, line: Size }
 
 // By file and then by line, as problems are.
@@ -168,15 +175,16 @@ fn Sheet.numbered_time_problem(self, headings: [Text]) -> Problem? {
   Problem { sheet: self, line: none, message }
 }
 
-const time_columns: List<Text> = ["in", "out", "start", "end"]
-
 // A heading such as "start 2" or "Out (2)" is for a second break or stay in the same row.
 fn Sheet.is_numbered_time(self, heading: Str) -> Bool {
-  time_columns.any(column => {
-    @columns.split(',').has(column)
-      and heading.lower_ascii().strip_prefix(column) is some(rest)
-      and is_numbering(rest.char_list())
+  Layout.all.any(layout => {
+    layout.sheet == self
+      and (is_numbered(heading, layout.start) or is_numbered(heading, layout.end))
   })
+}
+
+fn is_numbered(heading: Str, column: Str) -> Bool {
+  heading.lower_ascii().strip_prefix(column) is some(rest) and is_numbering(rest.char_list())
 }
 
 fn is_numbering(characters: [Char]) -> Bool {
