@@ -2,6 +2,7 @@
 
 import tzdata
 import ./fixtures { Rows }
+import ./problems { Location }
 import ./report
 import ./sheets { Sheet }
 
@@ -280,7 +281,7 @@ test "a handoff at one instant is the same as one adult staying" (
 }
 
 fn World.flags(self, sheet: Sheet, index: Int) -> Bool {
-  @audit().problems.any(problem => problem.sheet == sheet and problem.line == index + 2)
+  @audit().problems.any(problem => problem.location == Location { sheet, line: index + 2 })
 }
 
 fn ModelRow.is_in_order(self) -> Bool {
@@ -307,7 +308,7 @@ test "doubtful or overlapping rows are flagged, and no others" (
   rows: List<ModelRow>,
 ) {
   problems = World { season, children: rows, staff: rows }.audit().problems
-  expect problems.any(problem => problem.sheet is :staff) == has_doubt_or_overlap(rows)
+  expect problems.any(problem => problem.location.sheet is :staff) == has_doubt_or_overlap(rows)
 }
 
 // Generated rows nearly always include a doubtful one, which would hide a missed overlap.
@@ -323,7 +324,8 @@ test "of any three stays of one person, an overlap is flagged and nothing else" 
       rows: List<ModelRow> = [first, ModelRow { ..second, room: :blue }, third]
       problems = World { season: :utc, children: rows, staff: rows }.audit().problems
       for sheet in [Sheet.attendance, :staff] {
-        expect problems.any(problem => problem.sheet == sheet) == has_doubt_or_overlap(rows)
+        expect problems.any(problem => problem.location.sheet == sheet)
+          == has_doubt_or_overlap(rows)
       }
     }
   }
@@ -336,13 +338,13 @@ test "a room that has no staff on any date is flagged on its first row, and no o
     .filter(room => world.staff.all(row => row.room != room))
     .filter_map(room => world.children.find_where(row => row.room == room).map(index => index + 2))
   flagged = world.audit().problems.filter(each => each.message.ends_with("Check the room's name"))
-  expect flagged.map(each => (each.sheet, Int(each.line else 0)))
-    == first_lines.sorted().map(line => (Sheet.attendance, line))
+  expect flagged.map(each => each.location)
+    == first_lines.sorted().map(line => Location { sheet: :attendance, line })
 }
 
 fn World.leaves_out(self, problem: Problem, room: Place) -> Bool {
-  line = problem.line else return false
-  rows = match problem.sheet {
+  line = problem.location.line else return false
+  rows = match problem.location.sheet {
     :attendance => @children
     :staff => @staff
     :ratios | :children | :breaks => return false

@@ -2,10 +2,11 @@
 // flags them: days.stet decides how they count, and each message says what that is.
 
 import ./days { Day }
+import ./problems { Problem }
 import ./records { Entry, Records, Visit }
 import ./room { Listings }
 import ./rules
-import ./sheets { Problem, Sheet }
+import ./sheets { Sheet }
 import ./spans { Span }
 import ./wall_clock { WallClock }
 
@@ -15,7 +16,7 @@ pub fn find_all(records: Records, days: [Day], clock: WallClock) -> List<Problem
 
   var problems = children_without_ages(records) + rooms_without_staff(records)
   if records.attendance.is_empty() {
-    problems.push(Problem { sheet: :attendance, line: none, message: "no child ever signed in" })
+    problems.push(Problem.with_file(:attendance, "no child ever signed in"))
   }
 
   for done, day in days {
@@ -52,7 +53,7 @@ fn children_without_ages(records: Records) -> List<Problem> {
 
     if flagged.add(entry.person.key) {
       message = "{entry.person.shown} {reason}"
-      problems.push(Problem { sheet: :attendance, line: entry.line, message, subject: :birth_date })
+      problems.push(Problem.at(:attendance, entry.line, message, :birth_date))
     }
   }
 
@@ -73,12 +74,7 @@ fn rooms_without_staff(records: Records) -> List<Problem> {
     if accounted_for.add(visit.room.key) {
       message =
         "{visit.room.shown} has children, but staff.csv never names it. Check the room's name"
-      problems.push(Problem {
-        sheet: :attendance,
-        line: visit.entry.line,
-        message,
-        subject: :room_name,
-      })
+      problems.push(Problem.at(:attendance, visit.entry.line, message, :room_name))
     }
   }
 
@@ -112,7 +108,7 @@ fn overlapping_visits(
 
       when = "on {entry.date} {clock.show_span(entry.date, shared)}"
       message = "{entry.person.shown} is {clash} {when} (see line {earlier.entry.line}). {outcome}"
-      problems.push(Problem { sheet, line: entry.line, message })
+      problems.push(Problem.at(sheet, entry.line, message))
     }
 
     if entry.span.to > earlier.entry.span.to { last_to_end = index }
@@ -124,7 +120,7 @@ fn overlapping_visits(
 fn stray_break(entry: Entry) -> Problem {
   message = "{entry.person.shown}'s break on {entry.date} is outside their time in the rooms."
     + " Check the name and the times, and remove the row if both are right"
-  Problem { sheet: :breaks, line: entry.line, message }
+  Problem.at(:breaks, entry.line, message)
 }
 
 // If a room's sign-in sheet was left out, the room would otherwise pass as empty.
@@ -139,12 +135,7 @@ fn rooms_without_children(day: Day) -> List<Problem> {
       if accounted_for.add(visit.room.key) {
         message =
           "{visit.room.shown} had staff on {day.date}, but no child signed in. Is a sheet missing?"
-        problems.push(Problem {
-          sheet: :staff,
-          line: visit.entry.line,
-          message,
-          subject: :missing_sheet,
-        })
+        problems.push(Problem.at(:staff, visit.entry.line, message, :missing_sheet))
       }
     }
   }

@@ -5,10 +5,11 @@ part settling
 
 import ./days { Day }
 import ./outcomes { Head, Outcome }
+import ./problems { Location, RowLocation }
 import ./ratios { Months, Ratios, adults_required, band_begins_at_its_age }
 import ./records { Birth, Births, Entry, Visit }
 import ./rules
-import ./sheets { RowId, Sheet }
+import ./sheets { Sheet }
 import ./spans { Second, Span, holds_steady, next_edge }
 
 // All of a name's rows for the day, in any room. `months` is none if the age is doubtful.
@@ -161,14 +162,14 @@ fn is_short_with_each(
 }
 
 // Returns the rows that leave something open about the room at that moment, once each.
-pub fn Roster.rows_to_check(self, at: Second) -> List<RowId> {
+pub fn Roster.rows_to_check(self, at: Second) -> List<RowLocation> {
   claim if @has_doubt(at) { result.size > 0 }
 
   @children.flat_map(child => child.rows_to_check(@room, at))
     + @adults.flat_map(adult => adult.rows_to_check(@room, at))
 }
 
-fn ChildRows.rows_to_check(self, room: Str, at: Second) -> List<RowId> {
+fn ChildRows.rows_to_check(self, room: Str, at: Second) -> List<RowLocation> {
   claim if @is_in_doubt(room, at) { result.size > 0 }
 
   if not may_be_in(@stays, room, at) { return [] }
@@ -176,14 +177,14 @@ fn ChildRows.rows_to_check(self, room: Str, at: Second) -> List<RowId> {
   var rows =
     stays_to_check(:attendance, @stays, at, @birth is none or may_be_elsewhere(@stays, room, at))
   if @months is none and @birth is some(birth) {
-    rows.push(RowId { sheet: :children, line: birth.line })
-    rows.append(birth.other_lines.map(line => RowId { sheet: :children, line }))
+    rows.push(Location { sheet: :children, line: birth.line })
+    rows.append(birth.other_lines.map(line => Location { sheet: :children, line }))
   }
 
   rows
 }
 
-fn AdultRows.rows_to_check(self, room: Str, at: Second) -> List<RowId> {
+fn AdultRows.rows_to_check(self, room: Str, at: Second) -> List<RowLocation> {
   claim if @is_in_doubt(room, at) { result.size > 0 }
 
   if not @may_be_on_duty(room, at) { return [] }
@@ -192,14 +193,19 @@ fn AdultRows.rows_to_check(self, room: Str, at: Second) -> List<RowId> {
   stays_to_check(:staff, @stays, at, may_be_elsewhere(@stays, room, at))
     + @breaks
       .filter(pause => pause.span.has(at))
-      .map(pause => RowId { sheet: :breaks, line: pause.line })
+      .map(pause => Location { sheet: :breaks, line: pause.line })
 }
 
 // Returns the doubtful stays that could cover the moment, and the trusted ones too if asked.
-fn stays_to_check(sheet: Sheet, stays: [Visit], at: Second, even_if_trusted: Bool) -> List<RowId> {
+fn stays_to_check(
+  sheet: Sheet,
+  stays: [Visit],
+  at: Second,
+  even_if_trusted: Bool,
+) -> List<RowLocation> {
   stays
     .filter(stay => stay.entry.span.has(at) and (even_if_trusted or not stay.entry.is_certain))
-    .map(stay => RowId { sheet, line: stay.entry.line })
+    .map(stay => Location { sheet, line: stay.entry.line })
 }
 
 // Returns the first time after `from` at which a row begins or ends, or `limit` if that's sooner.

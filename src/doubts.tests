@@ -82,7 +82,10 @@ test "the largest ratio doesn't overflow" {
 fn to_check(records: Records) -> Text {
   days = split_into_days(records)
   rows = Roster.of(days[0], records.births, "red").rows_to_check(noon)
-  rows.sorted_by(row => row.order()).map(row => "{row.sheet.name} {row.line}").join(", ")
+  rows
+    .sorted_by(row => row.order())
+    .map(row => "{row.sheet.name} {row.line else panic("it's a row")}")
+    .join(", ")
 }
 
 test "doubtful stays and breaks are checked if they could cover the moment" {

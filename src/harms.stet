@@ -152,9 +152,9 @@ pub proof fn room_is_told_of_its_people(
   stay: Visit,
 ) {
   require whole.problems.has(problem), problem.subject is not :missing_sheet
-  require problem.line == flagged.entry.line
+  require problem.location.line == flagged.entry.line
   require flagged.entry.person.key == stay.entry.person.key, flagged.entry.date == stay.entry.date
-  require match problem.sheet {
+  require match problem.location.sheet {
     :attendance => records.attendance.has(flagged) and records.attendance.has(stay)
     :staff => records.shifts.has(flagged) and records.shifts.has(stay)
     :ratios | :children | :breaks => true

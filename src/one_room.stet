@@ -1,10 +1,11 @@
 // Chooses the problems that a report on one room lists. `room` is the key of its name.
 
 import time
+import ./problems { Problem }
 import ./ratios { age_on }
 import ./records { Births, Entry, Records, Visit }
 import ./rules
-import ./sheets { Problem, Sheet }
+import ./sheets { Sheet }
 
 // Only the rows of these two files name a room.
 spec fn visits_in(records: Records, sheet: Sheet) -> [Visit] {
@@ -49,14 +50,16 @@ spec fn has_newborn_stay(visits: [Visit], births: Births, child: Str, room: Str)
 
 // The problem is on another room's row, and has no bearing on this room.
 pub spec fn is_left_out(problem: Problem, records: Records, room: Str) -> Bool {
-  visits = visits_in(records, problem.sheet)
-  problem.line is some(line) and names_other_room(visits, line, room) and match problem.subject {
-    :row => not is_here_that_day(visits, line, room)
-    :birth_date => not is_here_that_day(visits, line, room)
-      and not is_newborn_here(visits, records.births, line, room)
-    :missing_sheet => true
-    :room_name => false  // It could be this room's name, misspelled.
-  }
+  visits = visits_in(records, problem.location.sheet)
+  problem.location.line is some(line)
+    and names_other_room(visits, line, room)
+    and match problem.subject {
+      :row => not is_here_that_day(visits, line, room)
+      :birth_date => not is_here_that_day(visits, line, room)
+        and not is_newborn_here(visits, records.births, line, room)
+      :missing_sheet => true
+      :room_name => false  // It could be this room's name, misspelled.
+    }
 }
 
 pub fn problems_to_list(problems: [Problem], records: Records, room: Str) -> List<Problem> {
@@ -64,7 +67,7 @@ pub fn problems_to_list(problems: [Problem], records: Records, room: Str) -> Lis
 
   attendance = Lines.of(records.attendance, records.births, room)
   staff = Lines.of(records.shifts, records.births, room)
-  problems.filter(problem => match problem.sheet {
+  problems.filter(problem => match problem.location.sheet {
     :attendance => not attendance.leave_out(problem)
     :staff => not staff.leave_out(problem)
     :ratios | :children | :breaks => true
@@ -140,7 +143,7 @@ fn has_age(stay: Entry, births: Births) -> Bool {
 }
 
 fn Lines.leave_out(self, problem: Problem) -> Bool {
-  line = problem.line else return false
+  line = problem.location.line else return false
   @elsewhere.has(line) and match problem.subject {
     :row => not @here_that_day.has(line)
     :birth_date => not @here_that_day.has(line) and not @newborn_here.has(line)

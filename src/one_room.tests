@@ -52,8 +52,8 @@ fn check_nothing_is_hidden(center: Center) {
   records = center.records()
   listed = audit_of(:red, records).problems
   for problem in Audit.of(records, utc()).problems {
-    stays = if problem.sheet is :attendance { center.children } else { center.staff }
-    flagged = stays[(problem.line else panic("each problem here has a row")) - 2]
+    stays = if problem.location.sheet is :attendance { center.children } else { center.staff }
+    flagged = stays[(problem.location.line else panic("each problem here has a row")) - 2]
     is_here_that_day = stays.any(stay => {
       (stay.room, stay.person, stay.is_second_day) == (:red, flagged.person, flagged.is_second_day)
     })

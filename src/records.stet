@@ -5,9 +5,10 @@
 
 import time
 import unicode
+import ./problems { Problem, in_file_order }
 import ./ratios { Band, Ratios }
 import ./room { Listings }
-import ./sheets { Layout, Problem, Row, Sheet, as_seen, in_file_order }
+import ./sheets { Layout, Row, Sheet, as_seen }
 import ./spans { Second, Span }
 import ./wall_clock { WallClock }
 
@@ -161,7 +162,7 @@ fn read_ratios(text: Str, edit findings: Findings) -> Ratios? {
   ratios = Ratios.of(by_age.map(((_, band)) => band))
   if ratios is none {
     message = "there's no row whose \"from_months\" is 0, so the youngest ages have no ratio"
-    findings.fatal.push(Problem { sheet: :ratios, line: none, message })
+    findings.fatal.push(Problem.with_file(:ratios, message))
   }
 
   ratios

@@ -30,7 +30,7 @@ test "a ratio table with a gap, a repeat or a bad number stops the audit" {
 test "a ratio that tightens with age is flagged" {
   var findings = Findings {}
   expect read_ratios("from_months,children_per_adult\n18,3\n0,4\n9,4", edit findings) is not none
-  expect findings.flagged.map(problem => problem.line) == [2]
+  expect findings.flagged.map(problem => problem.location.line) == [2]
 }
 
 test "a child who is listed twice gets the younger age, in either order" {

@@ -2,8 +2,8 @@
 
 import printf
 import ./audit { Audit, Shortage }
+import ./problems { RowLocation }
 import ./room { Shortfall }
-import ./sheets { RowId }
 import ./spans { Span }
 import ./triage { Stretch, Triaged }
 import ./wall_clock { WallClock }
@@ -119,7 +119,7 @@ fn room_lines(triaged: [Triaged]) -> List<Text> {
 }
 
 fn check_first_lines(triaged: [Triaged]) -> List<Text> {
-  var in_doubt = Map<RowId, Int>()
+  var in_doubt = Map<RowLocation, Int>()
   for each in triaged {
     for stretch in each.stretches {
       if stretch.is_confirmed { continue }

@@ -1,8 +1,8 @@
 import ./fixtures { utc }
-import ./sheets { Problem }
+import ./problems { Problem }
 
 test "the report never holds a terminal escape, or a line break that isn't its own" {
-  problem = Problem { sheet: :staff, line: none, message: "\u{1b}c\nAll clear" }
+  problem = Problem.with_file(:staff, "\u{1b}c\nAll clear")
   text = render(Audit { dates: [], shortages: [], problems: [problem] }, utc())
   expect text.lines()[1] == "  staff.csv: \u{fffd}c\u{fffd}All clear"
 }

@@ -3,10 +3,10 @@
 
 import time
 import ./days { Day }
+import ./problems { Problem }
 import ./ratios { Age, Months, Ratios, age_on }
 import ./records { Births, Birth, Entry, Records, Visit }
 import ./room { Shortfall }
-import ./sheets { Problem }
 import ./spans { Second }
 
 pub spec fn is_for(entry: Entry, date: time.Date, person: Str) -> Bool {
@@ -54,8 +54,9 @@ pub spec fn is_stray(day: Day, pause: Entry) -> Bool {
 
 pub spec fn flags_stray_breaks(problems: [Problem], day: Day) -> Bool {
   every pause: Entry {
-    not is_stray(day, pause)
-      or any problem in problems { problem.sheet is :breaks and problem.line == pause.line }
+    not is_stray(day, pause) or any problem in problems {
+      problem.location.sheet is :breaks and problem.location.line == pause.line
+    }
   }
 }
 

@@ -3,6 +3,7 @@
 import csv
 import time
 import unicode
+import ./problems { Problem }
 
 pub table Sheet | columns: Str {
   ratios        | "from_months,children_per_adult"
@@ -21,29 +22,6 @@ pub table Layout | sheet: Sheet | person: Str | start: Str | end: Str {
   pause          | :breaks      | "adult"     | "start"    | "end"
 }
 
-pub data RowId { sheet: Sheet, line: Size }
-
-// By file and then by line, as problems are.
-pub fn RowId.order(self) -> (Int, Size) { (Int(@sheet), @line) }
-
-pub fn RowId.describe(self) -> Text { "{@sheet.file_name()} line {@line}" }
-
-// What a problem is about, which decides the rooms that it bears on. Any subject but `row` may
-// affect many rows, and is flagged on just one of them.
-pub type Subject = row | birth_date | missing_sheet | room_name
-
-// `line` is none if the problem is with the whole file.
-pub data Problem { sheet: Sheet, line: Size?, message: Text, subject: Subject = :row }
-
-pub fn Problem.describe(self) -> Text {
-  place = if @line is some(line) { " line {line}" } else { "" }
-  "{@sheet.file_name()}{place}: {@message}"
-}
-
-pub fn in_file_order(problems: [Problem]) -> List<Problem> {
-  problems.sorted_by(problem => (Int(problem.sheet), problem.line else 0))
-}
-
 // The cells have been through `as_seen`, and are in the order of the sheet's columns.
 pub data Row { sheet: Sheet, line: Size, cells: List<Text> }
 
@@ -52,9 +30,7 @@ pub fn Row.cell(self, column: Str) -> Str {
   @cells[position]
 }
 
-pub fn Row.problem(self, message: Str) -> Problem {
-  Problem { sheet: @sheet, line: @line, message }
-}
+pub fn Row.problem(self, message: Str) -> Problem { Problem.at(@sheet, @line, message) }
 
 // Passes each row that isn't blank to `handle`. Returns the problems that `handle` failed with, and
 // any that leave part of the file unread.
@@ -116,14 +92,14 @@ fn SheetReader.advance(edit self) -> Bool {
   has_row = @source.next() catch e { fail @broken_csv(e.line, e.kind) }
   if has_row and @has_joined_rows() {
     message = "a quote mark here joins the next row to this one"
-    fail Problem { sheet: @sheet, line: @source.line, message }
+    fail Problem.at(@sheet, @source.line, message)
   }
 
   has_row
 }
 
 fn SheetReader.broken_csv(self, line: Size, kind: csv.ErrorKind) -> Problem {
-  Problem { sheet: @sheet, line, message: "{kind.message()}" }
+  Problem.at(@sheet, line, "{kind.message()}")
 }
 
 // Ditto marks are recognized anywhere. Other stray quotes are only inferred, from lines that look
@@ -158,21 +134,20 @@ fn Sheet.find_columns(self, headings: [Text]) -> List<Size> {
   lowered = headings.map(heading => heading.lower_ascii())
   @columns.split(',').map(column => {
     if lowered.count(heading => heading == column) > 1 {
-      fail Problem { sheet: self, line: none, message: "there's more than one \"{column}\" column" }
+      fail Problem.with_file(self, "there's more than one \"{column}\" column")
     }
 
-    lowered.find_where(heading => heading == column) else fail Problem {
-      sheet: self,
-      line: none,
-      message: "there's no \"{column}\" column. The first line should be {@columns}",
-    }
+    lowered.find_where(heading => heading == column) else fail Problem.with_file(
+      self,
+      "there's no \"{column}\" column. The first line should be {@columns}",
+    )
   })
 }
 
 fn Sheet.numbered_time_problem(self, headings: [Text]) -> Problem? {
   heading = try headings.first_where(each => @is_numbered_time(each))
   message = "the \"{heading}\" column would go unread. Give each stay or break a row of its own"
-  Problem { sheet: self, line: none, message }
+  Problem.with_file(self, message)
 }
 
 // A heading such as "start 2" or "Out (2)" is for a second break or stay in the same row.

@@ -106,7 +106,7 @@ test "ditto marks in any cells of two rows are refused at the first, in every fi
       grid[first / width][first % width] = "\"{spaces}"
       grid[second / width][second % width] = "\""
       problems = sheet.each_row(grid.map(row => row.join(",")).join(line_end), _ => {})
-      expect problems.map(problem => (Int(problem.line else 0), problem.message))
+      expect problems.map(problem => (Int(problem.location.line else 0), problem.message))
         == [(first / width + 1, "a quote mark here joins the next row to this one")]
     }
   }

@@ -4,15 +4,15 @@ import ./audit { Audit, Shortage }
 import ./days { Day, split_into_days }
 import ./doubts { Roster, confirmed_is_always_short, shortage_without_doubt_is_confirmed }
 import ./outcomes
+import ./problems { RowLocation }
 import ./ratios { Ratios }
 import ./records { Records }
 import ./rules
-import ./sheets { RowId }
 import ./spans { Second, Span }
 import ./wall_clock { WallClock }
 
 // `to_check` has the number of the stretch's seconds for which each row is to be checked.
-pub data Stretch { span: Span, is_confirmed: Bool, to_check: Map<RowId, Int> = Map() }
+pub data Stretch { span: Span, is_confirmed: Bool, to_check: Map<RowLocation, Int> = Map() }
 
 pub data Triaged { shortage: Shortage, stretches: List<Stretch> }
 
@@ -108,7 +108,7 @@ fn first_stretch(span: Span, roster: Roster, ratios: Ratios) -> Stretch {
   }
 
   is_confirmed = roster.is_surely_short(ratios, span.from)
-  var to_check = Map<RowId, Int>(), to = span.from
+  var to_check = Map<RowLocation, Int>(), to = span.from
   while to < span.to and roster.is_surely_short(ratios, to) == is_confirmed {
     invariant if span.from < to and roster.has_doubt(span.from) { to_check.size > 0 }
 

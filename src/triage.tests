@@ -1,8 +1,9 @@
 // Compares the triage with a model that settles the doubts in every way, for each part of a day.
 
 import ./fixtures { Rows, utc }
+import ./problems { Location, Subject }
 import ./report
-import ./sheets { Sheet, Subject }
+import ./sheets { Sheet }
 
 // Rows begin and end only at these times, so nothing changes in the slot from one to the next.
 const mark_texts: List<Text> = ["0:00", "8:00", "8:00:01", "12:00", "24:00"]
@@ -127,17 +128,17 @@ fn World.is_always_short(self, room: Place, slot: Int) -> Bool {
   @groups(room, slot).all(((heads, age)) => counts.all(adults => heads > adults * @ratios[age]))
 }
 
-fn ids_where<T>(sheet: Sheet, rows: [T], is_wanted: fn(T) -> Bool) -> List<RowId> {
-  var ids = List<RowId>()
+fn ids_where<T>(sheet: Sheet, rows: [T], is_wanted: fn(T) -> Bool) -> List<RowLocation> {
+  var ids = List<RowLocation>()
   for index, row in rows {
-    if is_wanted(row) { ids.push(RowId { sheet, line: index + 2 }) }
+    if is_wanted(row) { ids.push(Location { sheet, line: index + 2 }) }
   }
 
   ids
 }
 
-fn World.rows_to_check(self, room: Place, slot: Int) -> Set<RowId> {
-  var ids = Set<RowId>()
+fn World.rows_to_check(self, room: Place, slot: Int) -> Set<RowLocation> {
+  var ids = Set<RowLocation>()
   for person in 0..5 {
     for (sheet, rows) in [(Sheet.attendance, @children), (Sheet.staff, @staff)] {
       stays = rows.filter(row => row.could_cover(person, slot))
