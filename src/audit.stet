@@ -5,9 +5,10 @@ part harms
 import time
 import ./contradictions
 import ./days { Day, NamedRoom, room_is_judged_by_its_rows, split_into_days }
+import ./names { Name }
 import ./one_room { is_left_out, problems_to_list }
 import ./problems { Problem, in_file_order }
-import ./records { Entry, Name, Records, Visit }
+import ./records { Entry, Records, Visit }
 import ./room { Interval, is_reported }
 import ./rules
 import ./spans { Second, Span }

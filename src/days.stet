@@ -3,8 +3,9 @@
 part placing
 
 import time
+import ./names { Name }
 import ./ratios { Age, Ratios, age_on }
-import ./records { Birth, Births, Entry, Name, Records, Visit }
+import ./records { Birth, Births, Entry, Records, Visit }
 import ./room { Adult, Child, Room, Shortfall }
 import ./rules
 import ./spans { Second }

@@ -1,9 +1,42 @@
-// Tests that rooms or people whose names really differ are never counted as one. The names go in as
-// the text of the files, so a difference that's lost anywhere in the reading is noticed.
+// Tests that one name is the same however it's typed, and that rooms or people whose names really
+// differ are never counted as one. The names go in as the text of the files, so a difference that's
+// kept or lost anywhere in the reading is noticed.
 
-import unicode
 import ./fixtures { Rows }
-import ./records { Name }
+
+fn key_of(name: Str) -> Text {
+  Rows { attendance: "2027-01-05,{name},Red,8:00,9:00" }.records().attendance[0].entry.person.key
+}
+
+test "no capital makes a different name, and nor does any kind of dash" {
+  for code in 0..0x11_0000 {
+    character = Char.of(u32(code)) else continue
+    for cased in [unicode.upper_char(character), unicode.lower_char(character)] {
+      if cased != character { expect key_of("a{cased}") == key_of("a{character}") }
+    }
+
+    if unicode.category(character) is :dash_punctuation {
+      expect key_of("Jo{character}Ann") == key_of("Jo-Ann")
+    }
+  }
+}
+
+expect key_of("Strauß") == key_of("STRAUSS")
+
+// A mark may be typed apart from its letter.
+expect key_of("Jose\u{301}") == key_of("JOSÉ")
+expect key_of("ELI\u{307}F") == key_of("ELİF")
+expect key_of("eli\u{307}f") == key_of("ELİF")
+
+test "nor does anything that's typed for an apostrophe" {
+  mark = each("`", "\u{b4}", "\u{2bb}", "\u{2bc}", "\u{2018}", "\u{2019}", "\u{2032}", "\u{ff07}")
+  expect key_of("O{mark}Neil") == key_of("O'Neil")
+}
+
+test "names that are spelled differently stay apart" {
+  names = ["Jose", "José", "Josie", "Jo se", "Jo-se", "Jo'se", "Jose 2", "Işık", "Isik", "李", "王"]
+  expect Set.of(names.map(name => key_of(name))).size == names.size
+}
 
 fn rows_for(names: [Text], row: fn(Str) -> Text) -> Text {
   names.map(name => row("\"{name.replace("\"", "\"\"")}\"")).join("\n")
@@ -85,7 +118,8 @@ test "so does any text that's added to a name" (before: Text, added: Text, after
   }
 }
 
-// records.tests and typing.tests have the characters that are ignored, or stand for a plain one.
+// The first tests above and typing.tests have the characters that are ignored, or stand for a plain
+// one.
 fn is_its_own_character(character: Char) -> Bool {
   unicode.category(character) is not :unassigned | :private_use | :control | :dash_punctuation
     and not character.is_space()

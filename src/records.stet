@@ -4,16 +4,13 @@
 // stops the audit, since leaving it out could hide a shortage.
 
 import time
-import unicode
+import ./names { Name, as_seen }
 import ./problems { Problem, in_file_order }
 import ./ratios { Band, Ratios }
 import ./room { Listings }
-import ./sheets { Layout, Row, Sheet, as_seen }
+import ./sheets { Layout, Row, Sheet }
 import ./spans { Second, Span }
 import ./wall_clock { WallClock }
-
-// Two names with the same key mean the same person or room.
-pub data Name { key: Text, shown: Text }
 
 // The latest birth date that's given for a name, which is on `line`. `born` is none if that row
 // doesn't give a date. `other_lines` are those that have the same name.
@@ -82,7 +79,7 @@ pub fn Records.read(files: Files, clock: WallClock) -> Records {
 // Matches `typed` as if it were a cell. Returns the room as its first row spells it, looking in
 // attendance.csv before staff.csv.
 pub fn Records.find_room(self, typed: Str) -> Name? {
-  key = name_key(as_seen(typed))
+  key = Name.of(as_seen(typed)).key
   visit = try (@attendance.first_where(each => each.room.key == key)
     else @shifts.first_where(each => each.room.key == key))
   visit.room
@@ -91,24 +88,7 @@ pub fn Records.find_room(self, typed: Str) -> Name? {
 fn read_name(row: Row, column: Str) -> Name {
   shown = row.cell(column)
   if shown.is_empty() { fail row.problem("\"{column}\" is blank") }
-  Name { key: name_key(shown), shown }
-}
-
-const apostrophes = "`\u{b4}\u{2bb}\u{2bc}\u{2018}\u{2019}\u{2032}\u{ff07}".char_list()
-
-// Keyboards differ in their apostrophes and hyphens, and in which i goes with which capital.
-fn name_key(name: Str) -> Text {
-  var plain = ""
-  for character in name.chars {
-    plain.push_char(match character {
-      'ı' => 'i'
-      _ if apostrophes.has(character) => '\''
-      _ if unicode.category(character) is :dash_punctuation => '-'
-      else => character
-    })
-  }
-
-  unicode.name_key(plain).replace("i\u{307}", "i")  // That's what İ turns into.
+  Name.of(shown)
 }
 
 // Says what's wrong with a cell, as in `"in" is blank`.

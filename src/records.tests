@@ -146,40 +146,6 @@ test "rows with no date, person or room stop the audit, and are all listed" {
   panic("the records were accepted")
 }
 
-fn key_of(name: Str) -> Text {
-  read_name(Row { sheet: :children, line: 2, cells: [name, ""] }, "child").key
-}
-
-test "no capital makes a different name, and nor does any kind of dash" {
-  for code in 0..0x11_0000 {
-    character = Char.of(u32(code)) else continue
-    for cased in [unicode.upper_char(character), unicode.lower_char(character)] {
-      if cased != character { expect key_of("a{cased}") == key_of("a{character}") }
-    }
-
-    if unicode.category(character) is :dash_punctuation {
-      expect key_of("Jo{character}Ann") == key_of("Jo-Ann")
-    }
-  }
-}
-
-expect key_of("Strauß") == key_of("STRAUSS")
-
-// A mark may be typed apart from its letter.
-expect key_of("Jose\u{301}") == key_of("JOSÉ")
-expect key_of("ELI\u{307}F") == key_of("ELİF")
-expect key_of("eli\u{307}f") == key_of("ELİF")
-
-test "nor does anything that's typed for an apostrophe" {
-  mark = each("`", "\u{b4}", "\u{2bb}", "\u{2bc}", "\u{2018}", "\u{2019}", "\u{2032}", "\u{ff07}")
-  expect key_of("O{mark}Neil") == key_of("O'Neil")
-}
-
-test "names that are spelled differently stay apart" {
-  names = ["Jose", "José", "Josie", "Jo se", "Jo-se", "Jo'se", "Jose 2", "Işık", "Isik", "李", "王"]
-  expect Set.of(names.map(name => key_of(name))).size == names.size
-}
-
 test "a room is found as a cell would be, and is spelled as on its first row" {
   attendance = "2027-01-06,Ava,Jo's Room,8:00,9:00\n2027-01-05,Ava,JO'S ROOM,8:00,9:00"
   staff = """

@@ -3,6 +3,7 @@
 import csv
 import time
 import unicode
+import ./names { as_seen }
 import ./problems { Problem }
 
 pub table Sheet | columns: Str {
@@ -166,25 +167,4 @@ fn is_numbering(characters: [Char]) -> Bool {
   characters.any(character => unicode.is_digit(character)) and characters.all(character => {
     unicode.is_digit(character) or character == ' ' or unicode.is_punctuation_or_symbol(character)
   })
-}
-
-// Returns what a person sees in a cell: its words, with one plain space between them. Pasted text
-// brings other spaces and invisible marks, which mustn't make one name into two.
-pub fn as_seen(cell: Str) -> Text {
-  var seen = "", is_after_space = false
-  for character in cell.chars {
-    if character.is_space() {
-      is_after_space = true
-    } else if not is_invisible(character) {
-      if is_after_space and not seen.is_empty() { seen.push(' ') }
-      seen.push_char(character)
-      is_after_space = false
-    }
-  }
-
-  seen
-}
-
-fn is_invisible(character: Char) -> Bool {
-  character.is_unsafe_to_print() or unicode.is_default_ignorable(character)
 }
