@@ -8,7 +8,8 @@ import ./names { Name, as_seen }
 import ./problems { Problem, in_file_order }
 import ./ratios { Band, Ratios }
 import ./room { Listings }
-import ./sheets { Layout, Row, Sheet }
+import ./rows { Row, each_row }
+import ./sheets { Layout }
 import ./spans { Second, Span }
 import ./wall_clock { WallClock }
 
@@ -109,7 +110,7 @@ fn read_number(row: Row, column: Str, least: Int) -> Int {
 // Returns none only if it has added a fatal problem.
 fn read_ratios(text: Str, edit findings: Findings) -> Ratios? {
   var rows = Map<Int, (Row, Band)>()
-  fatal = Sheet.ratios.each_row(text, row => {
+  fatal = each_row(:ratios, text, row => {
     band = Band {
       from_months: read_number(row, "from_months", 0),
       children_per_adult: read_number(row, "children_per_adult", 1),
@@ -152,7 +153,7 @@ fn read_births(text: Str, edit findings: Findings) -> Births {
   claim findings.flagged.size > 0 or every _, birth in result { birth.is_sound() }
 
   var births = Births()
-  fatal = Sheet.children.each_row(text, row => {
+  fatal = each_row(:children, text, row => {
     child = read_name(row, "child")
     birth = Birth { line: row.line, born: time.Date.parse(row.cell("born")) }
     if birth.born is none {
@@ -205,7 +206,7 @@ fn read_visits(
   claim every visit in result { visit.entry.span.to <= clock.day_end(visit.entry.date) }
 
   var visits = List<Visit>()
-  fatal = layout.sheet.each_row(text, row => {
+  fatal = each_row(layout.sheet, text, row => {
     entry = read_entry(row, layout, clock, edit findings.flagged)
     visits.push(Visit { entry, room: read_name(row, "room") })
   })
@@ -219,7 +220,7 @@ fn read_breaks(text: Str, clock: WallClock, edit findings: Findings) -> List<Ent
   claim findings.flagged.size > 0 or every entry in result { entry.is_sound() }
 
   var breaks = List<Entry>()
-  fatal = Sheet.breaks.each_row(text, row => {
+  fatal = each_row(:breaks, text, row => {
     breaks.push(read_entry(row, :pause, clock, edit findings.flagged))
   })
 

@@ -1,4 +1,5 @@
 import ./fixtures { Rows, utc }
+import ./sheets { Sheet }
 
 fn described(problems: [Problem]) -> List<Text> { problems.map(problem => problem.describe()) }
 

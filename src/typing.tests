@@ -71,7 +71,7 @@ const invisibles = characters_where(character => {
 })
 
 test "any kind of space is a space, and extra ones don't matter" {
-  // A line break moves the later rows down, so sheets.tests has that case.
+  // A line break moves the later rows down, so rows.tests has that case.
   space = each(spaces.filter(character => character != '\n'))
   expect_same_report(cell => cell.replace(" ", "{space}"))
   expect_same_report(cell => "{space}{cell.replace(" ", " {space}")}{space}")

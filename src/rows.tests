@@ -1,6 +1,6 @@
 fn read_children(text: Str) -> List<Text> {
   var found = List<Text>()
-  problems = Sheet.children.each_row(text, row => {
+  problems = each_row(:children, text, row => {
     if row.cell("child") == "?" { fail row.problem("who?") }
     found.push("{row.line} {row.cell("child")} {row.cell("born")}")
   })
@@ -72,7 +72,7 @@ fn with_notes(sheet: Sheet, position: Size, notes: [Text]) -> Text {
 // Returns none if the file is refused.
 fn rows_read(sheet: Sheet, text: Str) -> Int? {
   var count = 0
-  problems = sheet.each_row(text, _ => { count += 1 })
+  problems = each_row(sheet, text, _ => { count += 1 })
   if problems.is_empty() { count } else { none }
 }
 
@@ -105,7 +105,7 @@ test "ditto marks in any cells of two rows are refused at the first, in every fi
       var grid = copy plain
       grid[first / width][first % width] = "\"{spaces}"
       grid[second / width][second % width] = "\""
-      problems = sheet.each_row(grid.map(row => row.join(",")).join(line_end), _ => {})
+      problems = each_row(sheet, grid.map(row => row.join(",")).join(line_end), _ => {})
       expect problems.map(problem => (Int(problem.location.line else 0), problem.message))
         == [(first / width + 1, "a quote mark here joins the next row to this one")]
     }
@@ -119,7 +119,7 @@ test "so are those that join blank rows, or lines that end in a lone CR" {
 
 test "other stray quotes that leave too few cells are reported as that" {
   text = "date,adult,start,end,note\n2027-01-05,Jo,\"8:00,9:00,\n2027-01-05,Al,8:00,9:00,late\""
-  expect Sheet.breaks.each_row(text, _ => {}).map(problem => problem.describe())
+  expect each_row(:breaks, text, _ => {}).map(problem => problem.describe())
     == ["breaks.csv line 2: a row has a different number of cells than the header"]
 }
 
@@ -180,7 +180,7 @@ test "a row that isn't blank needs a cell for each heading" {
 // Lists what's wrong with a file that has no rows, and these headings before the ones it needs.
 fn problems_with(sheet: Sheet, headings: [Str]) -> List<Text> {
   text = headings.map(heading => "\"{heading}\",").join("") + sheet.columns
-  sheet.each_row(text, _ => {}).map(problem => problem.describe())
+  each_row(sheet, text, _ => {}).map(problem => problem.describe())
 }
 
 fn unread(sheet: Sheet, heading: Str) -> Text {
@@ -231,7 +231,7 @@ test "headings that only look like numbered times are ignored" {
 }
 
 test "a file whose times are all numbered is also told which heading it lacks" {
-  problems = Sheet.breaks.each_row("date,adult,start 1,end 1,start 2,end 2", _ => {})
+  problems = each_row(:breaks, "date,adult,start 1,end 1,start 2,end 2", _ => {})
   expect problems.map(problem => problem.describe()) == [
     unread(:breaks, "start 1"),
     `breaks.csv: there's no "start" column. The first line should be date,adult,start,end`,
