@@ -1,10 +1,10 @@
 // Finds rows that don't agree with each other, and records that seem to be missing. This only
 // flags them: days.stet decides how they count, and each message says what that is.
 
+import ./ages { Listings, usable_age }
 import ./days { Day }
 import ./problems { Problem }
 import ./records { Entry, Records, Visit }
-import ./room { Listings }
 import ./rules
 import ./sheets { Sheet }
 import ./spans { Span }
@@ -44,11 +44,14 @@ fn children_without_ages(records: Records) -> List<Problem> {
   var problems = List<Problem>(), flagged = Set<Text>()
   for visit in records.attendance {
     entry = visit.entry
-    reason = match records.births.get(entry.person.key) {
+    birth = records.births.get(entry.person.key)
+    if usable_age(entry.date, birth) is not none { continue }
+
+    reason = match birth {
       none => "isn't in children.csv, and counts as a newborn"
-      some(birth) if birth.born is some(born) and born > entry.date =>
-        "is born on {born} by children.csv line {birth.line}, and counts as a newborn before that"
-      some(_) => continue
+      some(listed) if listed.born is some(born) =>
+        "is born on {born} by children.csv line {listed.line}, and counts as a newborn before that"
+      some(_) => continue  // Its row of children.csv has been flagged already.
     }
 
     if flagged.add(entry.person.key) {

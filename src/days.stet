@@ -3,9 +3,10 @@
 part placing
 
 import time
+import ./ages { Age, Birth, Births, usable_age }
 import ./names { Name }
-import ./ratios { Age, Ratios, age_on }
-import ./records { Birth, Births, Entry, Records, Visit }
+import ./ratios { Ratios }
+import ./records { Entry, Records, Visit }
 import ./room { Adult, Child, Room, Shortfall }
 import ./rules
 import ./spans { Second }
@@ -120,9 +121,6 @@ fn is_stray(entry: Entry, shifts: [Visit]) -> Bool {
   entry.span.from < entry.span.to and not is_in_working_day
 }
 
-// Returns none if the child has no birth date, or has one that's after this day.
-pub fn Day.age_of(self, birth: Birth?) -> Age? { age_on(@date, try birth?.born) }
-
 fn rooms_visited(visits: [Visit]) -> List<Name> {
   claim result.all_distinct(name => name.key)
   claim every room: Text {
@@ -142,7 +140,7 @@ fn Day.child_in(self, room: Name, visits: [Visit], birth: Birth?) -> Child {
 
   stays = visits.filter(visit => visit.room.key == room.key).map(visit => visit.entry.span)
   name = visits[0].entry.person.shown
-  Child { name, age: @age_of(birth), stays, listings: birth?.listings() else 1 }
+  Child { name, age: usable_age(@date, birth), stays, listings: birth?.listings() else 1 }
 }
 
 // `visits` and `breaks` are all of one adult's for the day.

@@ -3,11 +3,12 @@
 
 part settling
 
+import ./ages { Birth, Births, Months, usable_age }
 import ./days { Day }
 import ./outcomes { Head, Outcome }
 import ./problems { Location, RowLocation }
-import ./ratios { Months, Ratios, adults_required, band_begins_at_its_age }
-import ./records { Birth, Births, Entry, Visit }
+import ./ratios { Ratios, adults_required, band_begins_at_its_age }
+import ./records { Entry, Visit }
 import ./rules
 import ./sheets { Sheet }
 import ./spans { Second, Span, holds_steady, next_edge }
@@ -76,7 +77,7 @@ fn spans_of(children: [ChildRows], adults: [AdultRows]) -> List<Span> {
 fn visits(stays: [Visit], room: Str) -> Bool { stays.any(stay => stay.room.key == room) }
 
 fn sure_age(day: Day, birth: Birth?) -> Months? {
-  if birth?.listings() == 1 { day.age_of(birth)?.months } else { none }
+  if birth?.listings() == 1 { usable_age(day.date, birth)?.months } else { none }
 }
 
 // `stays` are one person's.

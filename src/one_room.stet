@@ -1,9 +1,9 @@
 // Chooses the problems that a report on one room lists. `room` is the key of its name.
 
 import time
+import ./ages { Births, usable_age }
 import ./problems { Problem }
-import ./ratios { age_on }
-import ./records { Births, Entry, Records, Visit }
+import ./records { Entry, Records, Visit }
 import ./rules
 import ./sheets { Sheet }
 
@@ -117,8 +117,9 @@ fn lines_newborn_here(visits: [Visit], births: Births, room: Str) -> Set<Size> {
       newborns.has(child) == has_newborn_stay(visits[..done], births, child, room)
     }
 
-    if stay.room.key == room and not has_age(stay.entry, births) {
-      newborns.add(stay.entry.person.key)
+    key = stay.entry.person.key
+    if stay.room.key == room and usable_age(stay.entry.date, births.get(key)) is none {
+      newborns.add(key)
     }
   }
 
@@ -136,10 +137,6 @@ fn lines_where(visits: [Visit], is_wanted: fn(Visit) -> Bool) -> Set<Size> {
   }
 
   lines
-}
-
-fn has_age(stay: Entry, births: Births) -> Bool {
-  births.get(stay.person.key)?.born is some(born) and age_on(stay.date, born) is not none
 }
 
 fn Lines.leave_out(self, problem: Problem) -> Bool {

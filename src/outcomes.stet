@@ -1,9 +1,10 @@
 // The ways that the doubts about a room could turn out at one moment, stated straight from a day's
 // rows. Only claims use them. `room`, `child` and `adult` are the keys of names.
 
+import ./ages { Births, Months }
 import ./days { Day }
-import ./ratios { Months, Ratios }
-import ./records { Births, Visit }
+import ./ratios { Ratios }
+import ./records { Visit }
 import ./rules
 import ./spans { Second }
 

@@ -1,26 +1,8 @@
-// The ratio table, and the ages that it's looked up by.
+// The ratio table, which is looked up by age.
 
-import time
+import ./ages { Months }
 
-pub type Months = Int where it >= 0
 pub type ChildrenPerAdult = Int where it >= 1
-
-// Days tell which of two children is younger, and whole months choose the ratio.
-pub data Age { days: Size, months: Months }
-
-// Returns none if the child wasn't born yet.
-pub fn age_on(date: time.Date, born: time.Date) -> Age? {
-  claim (result is none) == (time.days_between(born, date) < 0)
-  claim if result is some(age) { age.days == time.days_between(born, date) }
-
-  // A month is complete on the day of the month that the child was born.
-  claim if result is some(age) {
-    age.months == (date.year - born.year) * 12 + date.month - born.month - Int(date.day < born.day)
-  }
-
-  days = try Size.of(time.days_between(born, date))
-  Age { days, months: born.months_until(date) }
-}
 
 // A band applies from its age until the next band's.
 pub data Band { from_months: Months, children_per_adult: ChildrenPerAdult }

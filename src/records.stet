@@ -4,23 +4,14 @@
 // stops the audit, since leaving it out could hide a shortage.
 
 import time
+import ./ages { Birth, Births }
 import ./names { Name, as_seen }
 import ./problems { Problem, in_file_order }
 import ./ratios { Band, Ratios }
-import ./room { Listings }
 import ./rows { Row, each_row }
 import ./sheets { Layout }
 import ./spans { Second, Span }
 import ./wall_clock { WallClock }
-
-// The latest birth date that's given for a name, which is on `line`. `born` is none if that row
-// doesn't give a date. `other_lines` are those that have the same name.
-pub data Birth { line: Size, born: time.Date?, other_lines: List<Size> = [] }
-
-pub fn Birth.listings(self) -> Listings { 1 + @other_lines.size }
-
-// By the key of each child's name.
-pub type Births = Map<Text, Birth>
 
 // A row with two times. If they're doubtful, `span` covers all of the day that the row could mean.
 pub data Entry { line: Size, date: time.Date, person: Name, span: Span, is_certain: Bool }
@@ -52,8 +43,6 @@ pub spec fn Records.are_sound(self) -> Bool {
     and (every visit in @shifts { visit.entry.is_sound() })
     and (every entry in @breaks { entry.is_sound() })
 }
-
-spec fn Birth.is_sound(self) -> Bool { @born is not none and @listings() == 1 }
 
 spec fn Entry.is_sound(self) -> Bool { @is_certain and @span.from < @span.to }
 
@@ -181,11 +170,6 @@ fn read_births(text: Str, edit findings: Findings) -> Births {
 
   findings.fatal.extend(fatal)
   births
-}
-
-// An unknown date could be later than any other.
-fn Birth.is_later_than(self, other: Birth) -> Bool {
-  other.born is some(other_date) and (@born is none or @born is some(date) and date > other_date)
 }
 
 // How the report says that a doubtful row is treated.

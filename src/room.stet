@@ -1,10 +1,8 @@
 // One room on one day: who is there at each moment, and whether the adults are enough.
 
-import ./ratios { Age, ChildrenPerAdult, Months, Ratios, adults_required }
+import ./ages { Age, Listings, Months }
+import ./ratios { ChildrenPerAdult, Ratios, adults_required }
 import ./spans { Second, Span, covers, holds_steady, next_edge }
-
-// How many children may go by one name. It's 1, unless children.csv repeats the name.
-pub type Listings = Int where it >= 1
 
 // `age` is none if the records don't give it. Such a child counts as a newborn.
 pub data Child { name: Text, age: Age?, stays: List<Span>, listings: Listings = 1 }

@@ -2,10 +2,11 @@
 // and `adult` are the keys of names.
 
 import time
+import ./ages { Age, Birth, Births, Months, age_on }
 import ./days { Day }
 import ./problems { Problem }
-import ./ratios { Age, Months, Ratios, age_on }
-import ./records { Births, Birth, Entry, Records, Visit }
+import ./ratios { Ratios }
+import ./records { Entry, Records, Visit }
 import ./room { Shortfall }
 import ./spans { Second }
 
