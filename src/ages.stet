@@ -24,21 +24,35 @@ pub fn age_on(date: time.Date, born: time.Date) -> Age? {
 // How many children may go by one name. It's 1, unless children.csv repeats the name.
 pub type Listings = Int where it >= 1
 
-// The latest birth date that's given for a name, which is on `line`. `born` is none if that row
-// doesn't give a date. `other_lines` are those that have the same name.
-pub data Birth { line: Size, born: time.Date?, other_lines: List<Size> = [] }
+type Lines = List<Size> where it.size >= 1
 
-pub fn Birth.listings(self) -> Listings { 1 + @other_lines.size }
-
-pub spec fn Birth.is_sound(self) -> Bool { @born is not none and @listings() == 1 }
+// What children.csv says of one name, on all of `lines`. `born` is the latest birth date of those,
+// or none if one of them gives no date, and `born_line` is the first line that says so.
+pub data Birth { born: time.Date?, born_line: Size, lines: Lines }
 
 // By the key of each child's name.
 pub type Births = Map<Text, Birth>
 
-// An unknown date could be later than any other.
-pub fn Birth.is_later_than(self, other: Birth) -> Bool {
-  other.born is some(other_date) and (@born is none or @born is some(date) and date > other_date)
+pub fn Birth.new(line: Size, born: time.Date?) -> Birth {
+  Birth { born, born_line: line, lines: [line] }
 }
+
+pub fn Birth.add_listing(edit self, line: Size, born: time.Date?) {
+  @lines.push(line)
+  if is_later(born, @born) {
+    @born = born
+    @born_line = line
+  }
+}
+
+// An unknown date could be later than any other.
+fn is_later(born: time.Date?, other: time.Date?) -> Bool {
+  other is some(other_date) and (born is none or born is some(date) and date > other_date)
+}
+
+pub fn Birth.listings(self) -> Listings { @lines.size }
+
+pub spec fn Birth.is_sound(self) -> Bool { @born is not none and @listings() == 1 }
 
 // Returns none if the child isn't listed, has no birth date, or has one that's after `date`.
 pub fn usable_age(date: time.Date, birth: Birth?) -> Age? { age_on(date, try birth?.born) }

@@ -19,3 +19,17 @@ test "if a month lacks that day, the child gets older on the 1st of the next" {
 test "a child who isn't born yet has no age" {
   expect months_old("2027-01-06", "2027-01-05") is none
 }
+
+test "a repeated name keeps its latest date, and the first line that gives it" {
+  (dates, born, born_line) = each(
+    (["2024-01-01", "2026-01-01", "2025-01-01"], "2026-01-01", 3),
+    (["2026-01-01", "2024-01-01", "2026-01-01"], "2026-01-01", 2),
+    (["2024-01-01", "", "2026-01-01"], "", 3),
+    (["", "2024-01-01", ""], "", 2),
+  )
+
+  var birth = Birth.new(2, time.Date.parse(dates[0]))
+  birth.add_listing(3, time.Date.parse(dates[1]))
+  birth.add_listing(4, time.Date.parse(dates[2]))
+  expect birth == Birth { born: time.Date.parse(born), born_line, lines: [2, 3, 4] }
+}

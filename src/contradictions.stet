@@ -1,7 +1,7 @@
 // Finds rows that don't agree with each other, and records that seem to be missing. This only
 // flags them: days.stet decides how they count, and each message says what that is.
 
-import ./ages { Listings, usable_age }
+import ./ages { Birth, Listings, usable_age }
 import ./days { Day }
 import ./problems { Problem }
 import ./records { Entry, Records, Visit }
@@ -44,13 +44,13 @@ fn children_without_ages(records: Records) -> List<Problem> {
   var problems = List<Problem>(), flagged = Set<Text>()
   for visit in records.attendance {
     entry = visit.entry
-    birth = records.births.get(entry.person.key)
+    birth: read Birth? = records.births.get(entry.person.key)
     if usable_age(entry.date, birth) is not none { continue }
 
     reason = match birth {
       none => "isn't in children.csv, and counts as a newborn"
-      some(listed) if listed.born is some(born) =>
-        "is born on {born} by children.csv line {listed.line}, and counts as a newborn before that"
+      some(Birth { born: some(born), born_line, .. }) =>
+        "is born on {born} by children.csv line {born_line}, and counts as a newborn before that"
       some(_) => continue  // Its row of children.csv has been flagged already.
     }
 

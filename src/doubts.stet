@@ -178,8 +178,7 @@ fn ChildRows.rows_to_check(self, room: Str, at: Second) -> List<RowLocation> {
   var rows =
     stays_to_check(:attendance, @stays, at, @birth is none or may_be_elsewhere(@stays, room, at))
   if @months is none and @birth is some(birth) {
-    rows.push(Location { sheet: :children, line: birth.line })
-    rows.append(birth.other_lines.map(line => Location { sheet: :children, line }))
+    rows.append(birth.lines.map(line => Location { sheet: :children, line }))
   }
 
   rows

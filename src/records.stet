@@ -144,27 +144,22 @@ fn read_births(text: Str, edit findings: Findings) -> Births {
   var births = Births()
   fatal = each_row(:children, text, row => {
     child = read_name(row, "child")
-    birth = Birth { line: row.line, born: time.Date.parse(row.cell("born")) }
-    if birth.born is none {
+    born = time.Date.parse(row.cell("born"))
+    if born is none {
       reason = complaint(row, "born", not_a_date)
       findings.flagged.push(row.problem("{reason}. {child.shown} counts as a newborn"))
     }
 
-    edit kept = births.get_or_insert(child.key, birth)
-    if kept.line != birth.line {
+    if edit births.get(child.key) is some(birth) {
       findings.flagged.push(
         row.problem(
-          "{child.shown} is also on line {kept.line}. Both get the younger age, and both count"
-            + " while their stays overlap"
+          "{child.shown} is also on line {birth.born_line}. Both get the younger age, and both"
+            + " count while their stays overlap"
         )
       )
-      if birth.is_later_than(kept) {
-        kept.other_lines.push(kept.line)
-        kept.line = birth.line
-        kept.born = birth.born
-      } else {
-        kept.other_lines.push(birth.line)
-      }
+      birth.add_listing(row.line, born)
+    } else {
+      births[child.key] = Birth.new(row.line, born)
     }
   })
 

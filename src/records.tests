@@ -59,7 +59,7 @@ test "a child who is listed three times gets the youngest age, wherever it comes
   var findings = Findings {}
   births = read_births("child,born\n{rows.join("\n")}", edit findings)
   expect births["ava"].born == time.Date.parse("2026-01-01") and births["ava"].listings() == 3
-  expect (births["ava"].other_lines + [births["ava"].line]).sorted() == [2, 3, 4]
+  expect births["ava"].lines == [2, 3, 4]
 }
 
 test "broken CSV in any file stops the audit" {
