@@ -92,7 +92,7 @@ pub fn Audit.of(records: Records, clock: WallClock) -> Audit {
   claim every day in split_into_days(records) { rules.flags_stray_breaks(result.problems, day) }
 
   // Nor does anything but its flag tell the real room of a child whose room is misspelled.
-  claim rules.flags_unstaffed_rooms(result.problems, records)
+  claim rules.flags_rooms_not_in_staff_file(result.problems, records)
 
   days = split_into_days(records)
   prove every later in 0..days.size {

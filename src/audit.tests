@@ -331,7 +331,7 @@ test "of any three stays of one person, an overlap is flagged and nothing else" 
   }
 }
 
-test "a room that has no staff on any date is flagged on its first row, and no other is" (
+test "a room that staff.csv never names is flagged on its first row, and no other is" (
   world: World,
 ) {
   first_lines = Place.all

@@ -12,16 +12,16 @@ import ./wall_clock { WallClock }
 
 pub fn find_all(records: Records, days: [Day], clock: WallClock) -> List<Problem> {
   claim every day in days { rules.flags_stray_breaks(result, day) }
-  claim rules.flags_unstaffed_rooms(result, records)
+  claim rules.flags_rooms_not_in_staff_file(result, records)
 
-  var problems = children_without_ages(records) + rooms_without_staff(records)
+  var problems = children_without_ages(records) + rooms_not_in_staff_file(records)
   if records.attendance.is_empty() {
     problems.push(Problem.with_file(:attendance, "no child ever signed in"))
   }
 
   for done, day in days {
     invariant every each in days[..done] { rules.flags_stray_breaks(problems, each) }
-    invariant rules.flags_unstaffed_rooms(problems, records)
+    invariant rules.flags_rooms_not_in_staff_file(problems, records)
 
     for key, visits in day.attendance {
       listings = records.births.get(key)?.listings() else 1
@@ -64,14 +64,14 @@ fn children_without_ages(records: Records) -> List<Problem> {
 }
 
 // If a room's name was misspelled, the real room would otherwise pass with a child too few.
-fn rooms_without_staff(records: Records) -> List<Problem> {
-  claim rules.flags_unstaffed_rooms(result, records)
+fn rooms_not_in_staff_file(records: Records) -> List<Problem> {
+  claim rules.flags_rooms_not_in_staff_file(result, records)
 
   var problems = List<Problem>()
   var accounted_for = Set.of(records.shifts.map(shift => shift.room.key))
   for done, visit in records.attendance {
     invariant (any problem in problems { problem.subject is :room_name })
-      or ((every room in accounted_for { rules.is_staffed(records, room) })
+      or ((every room in accounted_for { rules.is_in_staff_file(records, room) })
         and every stay in records.attendance[..done] { accounted_for.has(stay.room.key) })
 
     if accounted_for.add(visit.room.key) {

@@ -106,14 +106,14 @@ pub fn Day.stray_breaks(self) -> List<Entry> {
   claim every pause: Entry { result.has(pause) == rules.is_stray(self, pause) }
 
   @breaks.keys().flat_map(key => {
-    @breaks[key].filter(entry => is_stray(entry, @shifts.get(key) else []))
+    @breaks[key].filter(entry => is_outside_work(entry, @shifts.get(key) else []))
   })
 }
 
 // A break outside its adult's working day may have the wrong name or times, or be a floater's. The
 // records can't say which, so it's only flagged. A break between two shifts is fine, as some staff
 // sign out for their breaks.
-fn is_stray(entry: Entry, shifts: [Visit]) -> Bool {
+fn is_outside_work(entry: Entry, shifts: [Visit]) -> Bool {
   claim result == rules.is_outside_work(entry, shifts)
 
   is_in_working_day = shifts.any(shift => shift.entry.span.from < entry.span.to)
@@ -136,7 +136,7 @@ fn rooms_visited(visits: [Visit]) -> List<Name> {
 fn Day.child_in(self, room: Name, visits: [Visit], birth: Birth?) -> Child {
   require visits.size > 0
   claim every at: Second { result.heads(at) == rules.heads(visits, birth, room.key, at) }
-  claim result.name == visits[0].entry.person.shown and result.age == rules.age(@date, birth)
+  claim result.name == visits[0].entry.person.shown and result.age == rules.usable_age(@date, birth)
 
   stays = visits.filter(visit => visit.room.key == room.key).map(visit => visit.entry.span)
   name = visits[0].entry.person.shown

@@ -42,7 +42,7 @@ fn children_in(day: Day, births: Births, room: Str) -> List<ChildRows> {
     invariant are_children(children, day.attendance.keys()[..done], day, births, room)
 
     stays = day.attendance.value_at(done)
-    if visits(stays, room) {
+    if has_stay_in(stays, room) {
       birth: read Birth? = births.get(day.attendance.key_at(done))
       children.push(ChildRows { stays, birth, months: sure_age(day, birth) })
     }
@@ -58,7 +58,7 @@ fn adults_in(day: Day, room: Str) -> List<AdultRows> {
   for done in 0..day.shifts.size {
     key = day.shifts.key_at(done)
     stays = day.shifts.value_at(done)
-    if visits(stays, room) {
+    if has_stay_in(stays, room) {
       adults.push(AdultRows { stays, breaks: day.breaks.get(key) else [] })
     }
   }
@@ -74,7 +74,7 @@ fn spans_of(children: [ChildRows], adults: [AdultRows]) -> List<Span> {
     + adults.flat_map(adult => adult.breaks.map(pause => pause.span))
 }
 
-fn visits(stays: [Visit], room: Str) -> Bool { stays.any(stay => stay.room.key == room) }
+fn has_stay_in(stays: [Visit], room: Str) -> Bool { stays.any(stay => stay.room.key == room) }
 
 fn sure_age(day: Day, birth: Birth?) -> Months? {
   if birth?.listings() == 1 { usable_age(day.date, birth)?.months } else { none }

@@ -54,7 +54,7 @@ proof fn unattended_child_is_short(day: Day, records: Records, stay: Visit, at: 
   present =
     day.attendance.keys().filter(child => rules.heads_of(day, records.births, child, room, at) > 0)
   prove present.has(stay.entry.person.key)
-  if present.min_by(child => rules.age_of(day, records.births, child)) is some(youngest) {
+  if present.min_by(child => rules.assumed_age(day, records.births, child)) is some(youngest) {
     prove rules.is_youngest(day, records.births, youngest, room, at)
   }
 }

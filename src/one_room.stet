@@ -44,7 +44,7 @@ spec fn has_newborn_stay(visits: [Visit], births: Births, child: Str, room: Str)
   any stay in visits {
     stay.room.key == room
       and stay.entry.person.key == child
-      and rules.age(stay.entry.date, births.get(child)) is none
+      and rules.usable_age(stay.entry.date, births.get(child)) is none
   }
 }
 

@@ -38,7 +38,7 @@ pub spec fn could_work(day: Day, adult: Str, room: Str, at: Second) -> Bool {
 // An age is known if the name is listed just once, with a birth date that isn't after the day.
 pub spec fn known_age(day: Day, births: Births, child: Str) -> Months? {
   if births.get(child) is some(birth) and birth.lines.size == 1 {
-    rules.age(day.date, birth)?.months
+    rules.usable_age(day.date, birth)?.months
   } else {
     none
   }

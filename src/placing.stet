@@ -148,7 +148,7 @@ spec fn has_visited(visits: [Visit], room: Str) -> Bool {
 // `child` is what the rows under the name `key` say of this room.
 pub spec fn Day.stands_for(self, child: Child, key: Str, room: Str, births: Births) -> Bool {
   rules.is_named(self, key, child.name)
-    and child.age == rules.age(@date, births.get(key))
+    and child.age == rules.usable_age(@date, births.get(key))
     and every at: Second {
       child.heads(at) == rules.heads_of(self, births, key, room, at)
     }

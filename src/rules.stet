@@ -35,7 +35,7 @@ pub spec fn heads(visits: [Visit], birth: Birth?, room: Str, at: Second) -> Int 
   min(rows, birth?.listings() else 1)
 }
 
-pub spec fn age(date: time.Date, birth: Birth?) -> Age? {
+pub spec fn usable_age(date: time.Date, birth: Birth?) -> Age? {
   if birth?.born is some(born) { age_on(date, born) } else { none }
 }
 
@@ -61,14 +61,14 @@ pub spec fn flags_stray_breaks(problems: [Problem], day: Day) -> Bool {
   }
 }
 
-pub spec fn is_staffed(records: Records, room: Str) -> Bool {
+pub spec fn is_in_staff_file(records: Records, room: Str) -> Bool {
   any shift in records.shifts { shift.room.key == room }
 }
 
 // If a child is in a room that staff.csv never names, some problem is about a room's name.
-pub spec fn flags_unstaffed_rooms(problems: [Problem], records: Records) -> Bool {
+pub spec fn flags_rooms_not_in_staff_file(problems: [Problem], records: Records) -> Bool {
   (any problem in problems { problem.subject is :room_name })
-    or (every stay in records.attendance { is_staffed(records, stay.room.key) })
+    or (every stay in records.attendance { is_in_staff_file(records, stay.room.key) })
 }
 
 // `shifts` and `breaks` are one adult's.
@@ -99,19 +99,23 @@ pub spec fn is_named(day: Day, child: Str, name: Str) -> Bool {
 }
 
 // In whole months, and then in days. A child of unknown age is a newborn.
-pub spec fn age_of(day: Day, births: Births, child: Str) -> (Months, Size) {
-  if age(day.date, births.get(child)) is some(known) { (known.months, known.days) } else { (0, 0) }
+pub spec fn assumed_age(day: Day, births: Births, child: Str) -> (Months, Size) {
+  if usable_age(day.date, births.get(child)) is some(known) {
+    (known.months, known.days)
+  } else {
+    (0, 0)
+  }
 }
 
 pub spec fn is_youngest(day: Day, births: Births, child: Str, room: Str, at: Second) -> Bool {
   heads_of(day, births, child, room, at) > 0 and every other in day.attendance.keys() {
     heads_of(day, births, other, room, at) == 0
-      or age_of(day, births, child) <= age_of(day, births, other)
+      or assumed_age(day, births, child) <= assumed_age(day, births, other)
   }
 }
 
 spec fn ratio_of(day: Day, births: Births, ratios: Ratios, child: Str) -> Int {
-  ratios.band_for(age_of(day, births, child).0).children_per_adult
+  ratios.band_for(assumed_age(day, births, child).0).children_per_adult
 }
 
 // There are more children than the adults on duty may supervise at the youngest child's ratio.
@@ -138,7 +142,7 @@ pub spec fn has_figures(
     and any child in day.attendance.keys() {
       is_youngest(day, births, child, room, at)
         and is_named(day, child, figures.youngest)
-        and figures.youngest_age == age(day.date, births.get(child))
+        and figures.youngest_age == usable_age(day.date, births.get(child))
         and figures.children_per_adult == ratio_of(day, births, ratios, child)
     }
 }

@@ -26,7 +26,7 @@ spec fn are_children(
       any key in keys { child.is_of(day, births, key) }
     })
     and (every key in keys {
-      if visits(day.attendance.get(key) else [], room) {
+      if has_stay_in(day.attendance.get(key) else [], room) {
         any child in children { child.is_of(day, births, key) }
       }
     })
@@ -38,7 +38,7 @@ spec fn are_adults(adults: [AdultRows], keys: [Text], day: Day, room: Str) -> Bo
       == keys.count(key => outcomes.could_work(day, key, room, at))
   })
     and (every key in keys {
-      if visits(day.shifts.get(key) else [], room) {
+      if has_stay_in(day.shifts.get(key) else [], room) {
         any adult in adults { adult.is_of(day, key) }
       }
     })
@@ -183,7 +183,7 @@ proof fn steady_rows_allow_the_same(
 
   prove every each in roster.spans { each.has(at) == each.has(span.from) }
   prove every key in day.attendance.keys() {
-    if visits(day.attendance.get(key) else [], room) {
+    if has_stay_in(day.attendance.get(key) else [], room) {
       every stay in day.attendance.get(key) else [] {
         stay.entry.span.has(at) == stay.entry.span.has(span.from)
       }
@@ -258,7 +258,7 @@ pub proof fn shortage_without_doubt_is_confirmed(
   prove every key in day.attendance.keys() {
     if outcomes.could_attend(day, key, room, at) {
       outcomes.must_attend(day, key, room, at)
-        and outcomes.known_age(day, births, key) == rules.age_of(day, births, key).0
+        and outcomes.known_age(day, births, key) == rules.assumed_age(day, births, key).0
     }
   }
 
@@ -277,7 +277,7 @@ pub proof fn shortage_without_doubt_is_confirmed(
       every months: Months {
         if rules.is_youngest(day, births, key, room, at)
             and roster.may_be_youngest(child, months, at) {
-          months == rules.age_of(day, births, key).0
+          months == rules.assumed_age(day, births, key).0
         }
       }
     }
