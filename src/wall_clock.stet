@@ -53,30 +53,47 @@ pub fn WallClock.read(self, date: time.Date, text: Str) -> Second {
 
 const clock_characters = ascii_set("0123456789:")
 
+type Half = am | pm
+
+table half_named(word: Str) -> Half? {
+  "AM" or "A.M" or "A.M." => :am
+  "PM" or "P.M" or "P.M." => :pm
+  else                    => none
+}
+
+// Returns the time and the zone's abbreviation. `text` is in capitals.
 fn parse(text: Str) -> (time.TimeOfDay, Text?) {
   digits_end = text.skip(0, clock_characters)
   (hour_digits, some(rest)) = text[..digits_end].cut(':') else fail TimeError.malformed
-  var hour = hour_digits.to_int() else fail TimeError.malformed
-  var words = text[digits_end..].words().list()
-  has_am_or_pm = words.first() is some("AM" | "A.M" | "A.M." | "PM" | "P.M" | "P.M.")
-  if has_am_or_pm {
-    if not (1 <= hour <= 12) { fail TimeError.malformed }
-    hour = hour % 12 + if words.remove(0).starts_with("P") { 12 } else { 0 }
-  }
+  number = hour_digits.to_int() else fail TimeError.malformed
+  written = time.TimeOfDay.parse("{number.zero_pad(2)}:{rest}") else fail TimeError.malformed
 
-  time_of_day = time.TimeOfDay.parse("{hour.zero_pad(2)}:{rest}") else fail TimeError.malformed
+  var words = text[digits_end..].words().list()
+  half: Half? = if words.first() is some(word) { half_named(word) } else { none }
+  if half is not none { _ = words.remove(0) }
+
   abbreviation: Text? = match words {
     [] => none
+    // The .5 of 8:00:00.5 is a fraction of a second, and mustn't be reported as a wrong zone.
     [name] if not name.starts_with(".") => name
     else => fail TimeError.malformed
   }
 
-  // 1:00 is often written for the afternoon, where 01:00 isn't.
-  if hour_digits.size == 1 and 1 <= hour <= 5 and not has_am_or_pm { fail TimeError.needs_am_or_pm }
+  hour = hour_of_day(written.hour, hour_digits.size == 1, half)
+  (time.TimeOfDay { ..written, hour }, abbreviation)
+}
 
-  // 12:00 AM is often written for noon, where 00:00 isn't.
-  if has_am_or_pm and hour == 0 { fail TimeError.may_be_midday }
-  (time_of_day, abbreviation)
+// Returns the hour on the 24-hour clock, unless what's written leaves it in doubt.
+fn hour_of_day(written: time.Hour, has_one_digit: Bool, half: Half?) -> time.Hour {
+  match (written, half) {
+    // 1:00 is often written for the afternoon, where 01:00 isn't.
+    (1..=5, none) if has_one_digit => fail TimeError.needs_am_or_pm
+    // 12:00 AM is often written for noon, where 00:00 isn't.
+    (12, some(:am)) => fail TimeError.may_be_midday
+    (_, none) | (1..=11, some(:am)) | (12, some(:pm)) => written
+    (1..=11, some(:pm)) => written + 12
+    else => fail TimeError.malformed
+  }
 }
 
 // Writes a time as `read` takes it, with the seconds and the zone only where they're needed.
