@@ -91,7 +91,8 @@ pub fn Audit.of(records: Records, clock: WallClock) -> Audit {
   // A break outside its adult's working day changes no figure, so only its flag stops an all-clear.
   claim every day in split_into_days(records) { rules.flags_stray_breaks(result.problems, day) }
 
-  // Nor does anything but its flag tell the real room of a child whose room is misspelled.
+  // A child whose room is misspelled isn't counted in the real room, which may then seem to have
+  // enough adults. Only the flag on the misspelled name stops an all-clear for that room.
   claim rules.flags_rooms_not_in_staff_file(result.problems, records)
 
   days = split_into_days(records)
@@ -121,7 +122,6 @@ pub fn Audit.of(records: Records, clock: WallClock) -> Audit {
 // can't be dropped before the audit, since they say where else this room's adults were.
 pub fn Audit.for_room(take self, room: Name, records: Records) -> Audit {
   // No other room's shortage is kept, and none of this room's is lost or changed.
-  claim every shortage in result.shortages { shortage.room.key == room.key }
   claim result.shortages == @shortages.filter(shortage => shortage.room.key == room.key)
 
   // Just the problems with no bearing on this room are left out, and each of those is counted.

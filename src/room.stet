@@ -124,6 +124,8 @@ pub fn Room.shortfall_at(self, ratios: Ratios, at: Second) -> Shortfall? {
   present = @children.filter(child => child.is_present(at))
   youngest = try present.min_by(child => (child.months_old(), child.days_old()))
   children_per_adult = ratios.band_for(youngest.months_old()).children_per_adult
+
+  // A name that's listed once is one child, so it's quicker not to go through its stays again.
   children = present.sum(child => if child.listings == 1 { 1 } else { child.heads(at) })
   required = adults_required(children, children_per_adult)
   on_duty = @adults.filter(adult => adult.is_on_duty(at)).map(adult => adult.name)
