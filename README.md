@@ -1,8 +1,13 @@
 # ratio-audit
 
-Replays a child care center's sign-in records, and reports every stretch of time when a room had too
-few adults. Build it with `stet build`, and give it a folder of records:
+Before an inspection, the director of a child care center wants to know whether any room was ever short
+of adults. This command replays the center's sign-in records, and reports every stretch of time when one
+was. The youngest child present sets the ratio for the whole room, and nobody counts while on a break.
 
+## Running an audit
+Build the program, and give it a folder of records, such as the example that comes with it:
+
+    stet build
     tmp/main example
 
 ```text
@@ -19,21 +24,13 @@ Found 1 shortage, 30 min in all.
 Correct the 1 problem in the records and audit again, as the result may change.
 ```
 
-A shortage has a line for each change in its figures. The exit code is 0 if all is well, 1 for a
+A shortage has a line for each change in its figures. The exit code is 0 for an all-clear, 1 for a
 shortage, 2 if the audit couldn't be done, and 3 if there was no shortage but the records have problems.
+Before you rely on an all-clear, read "Mistakes that can get a false all-clear" below.
 
-## The files
-The folder holds five CSV files in UTF-8 (in a spreadsheet, save as "CSV UTF-8"). Start from a copy of
-example/. Rows and columns may be in any order, and other columns are ignored.
-
-Each stay or break needs a row of its own. If one of a file's time headings comes with a number after
-it, such as `start 2`, `In2` or `out (2)`, the audit stops, even if those cells are blank. **Times under
-any other heading go unread,** as with `lunch start` or `second in`.
-
-Two ditto marks (`"`) would make one cell of the rows between them. So in all five files, headings
-included, the audit stops when a quoted cell runs over several lines and its opening quote stands alone,
-with nothing but spaces before the next comma or the line's end. Other notes of several lines are read,
-unless the lines look like whole rows with dates. **Other stray quotes may go unnoticed,** and hide a row.
+## Writing your records
+Start from a copy of example/. The folder holds five CSV files in UTF-8, which a spreadsheet calls
+"CSV UTF-8". Rows and columns may be in any order, and other columns are ignored.
 
 | File | Headings | A row for each |
 |-|-|-|
@@ -43,24 +40,37 @@ unless the lines look like whole rows with dates. **Other stray quotes may go un
 | staff.csv | `date,adult,room,in,out` | stay of an adult in a room |
 | breaks.csv | `date,adult,start,end` | break |
 
-- Write dates as `2027-01-31`, and times as `16:30`, `16:30:15` or `4:30 PM`. `a.m.` and `p.m.` are AM
-  and PM, in any capitals, with or without the last dot.
-- A time from `1:00` to `5:59:59` could be morning or afternoon, so it's unreadable unless it has AM or
-  PM, or a two-digit hour as in `01:00`. **With no PM, 6:00 to 11:59 are in the morning.**
-- A time from `12:00 AM` to `12:59:59 AM` could be meant for midday, so it's unreadable. For the night,
-  write `00:30` or `0:30`. `12:30` is midday.
+- Each stay or break needs a row of its own. A stay that goes past midnight takes two, one until `24:00`
+  and one from `00:00`.
 - Someone is there from the `in` time, and gone at the `out` time.
 - Each person needs a name of their own. Capitals and the style of an apostrophe or a hyphen don't
-  matter, but any other difference makes another person, as with Jose and José.
+  matter, but any other difference makes another person.
 - Extra spaces and invisible characters are ignored in every cell.
-- A stay that goes past midnight takes two rows, one until `24:00` and one from `00:00`.
+- Write dates as `2027-01-31`, and times as `16:30`, `16:30:15` or `4:30 PM`. You can write AM and PM as
+  `a.m.` and `p.m.`, in any capitals, with or without the last dot.
+- A time from `1:00` to `5:59:59` could be morning or afternoon, so it's unreadable unless it has AM or
+  PM, or a two-digit hour as in `01:00`.
+- A time from `12:00 AM` to `12:59:59 AM` could be meant for midday, so it's unreadable. For the night,
+  write `00:30` or `0:30`. A plain `12:30` is midday.
 - Times are in the computer's time zone, or the one that `TZ` names. In the hour that's repeated when
   the clocks go back, say which is meant, as in `01:30 EDT` or `01:30 EST`.
 
+## What stops the audit
+In these cases nothing is audited, and the program says why.
+- A file is missing, is broken CSV, or is a link to somewhere outside the folder.
+- A needed heading is missing or repeated.
+- One of a file's time headings comes with a number after it, such as `start 2`, `In2` or `out (2)`, even
+  if those cells are blank.
+- The ratio table can't be used, or a row has no date, name or room.
+- Two ditto marks (`"`) have made one cell of the rows between them. That's assumed in any file, headings
+  included, when a quoted cell runs over several lines and its opening quote has nothing but spaces before
+  the next comma or the line's end. Other notes of several lines are read, unless the lines look like
+  whole rows with dates.
+
 ## Missing and contradictory records
-Each is listed in the report with its file and line, and rules out an all-clear, unless `--room`
-leaves it out. For those in this table, the audit assumes the worst, so a shortage may disappear once
-the record is corrected.
+These are flagged: each is listed in the report with its file and line, and rules out an all-clear unless
+`--room` leaves it out. For those in the table, the audit assumes the worst, so a shortage may disappear
+once the record is corrected.
 
 | Record | What's assumed |
 |-|-|
@@ -72,39 +82,41 @@ the record is corrected.
 | A birth date is missing, or after the stay | The child is a newborn |
 | A name is in children.csv twice or more | There may be that many children, all of the youngest age given. Stays that overlap in a room count as different children, up to that many |
 
-These are flagged and used as written: a row whose two times are the same, a room with staff but no
-children all day, an empty attendance file, and a ratio that's stricter than a younger child's.
+The audit also flags these, but uses them as written:
+- A row's two times are the same, or attendance.csv is empty.
+- A room has staff but no children all day.
+- A ratio is stricter than a younger child's.
+- A room of attendance.csv isn't in staff.csv on any date, so it may be misspelled. It's flagged once, on
+  its first row.
+- A break is outside its adult's working day. The records can't tell a floater's own break from a wrong
+  name or time, so it takes nobody else off duty, and leaves that adult's time in the rooms alone. If the
+  name and the times are right, remove the row.
 
-So is a room of attendance.csv that staff.csv names on no date, since it may be misspelled. It's flagged
-once, on its first row. **A wrong room that staff.csv does name isn't caught.**
+## Mistakes that can get a false all-clear
+The audit knows only the rows that are there, on their own dates. **It doesn't flag a mistake that leaves
+the records looking right,** as each of these can:
+- A row is missing, or a room's whole sheet is. A stay may end at `24:00` with no row from `00:00` the
+  next day.
+- Records are in another file of the folder, such as `breaks (1).csv`, or times are under another heading,
+  such as `lunch start` or `second in`. Those go unread.
+- Stray quotes other than ditto marks hide a row.
+- A row has the wrong date, someone else's name, or a wrong room that staff.csv does name.
+- An evening time from 6:00 to 11:59 has no PM, or `01:00` is typed for 1 PM. Both are read as morning.
+- A misplaced break falls between two of its adult's shifts. That's allowed, since some staff sign out
+  for their breaks.
+- One adult has two spellings, such as Jose and José, and so can cover two rooms.
+- A child's name or `none` is given as an adult.
+- Two children share a name that children.csv doesn't repeat.
+- The ratio table is in years, which are taken as months.
 
-So is **a break outside its adult's working day,** since the records can't tell a floater's own break
-from a wrong name or time. It takes nobody else off duty, and leaves that adult's time in the rooms
-alone. This is an exception to assuming the worst: correcting such a row can bring a shortage to light.
-If the name and the times are right, remove the row.
+**Correcting a flagged row can also bring a shortage to light,** so audit again after each correction.
+The worst case doesn't cover the mistakes above, or these:
+- A break outside its adult's working day has the wrong name or times.
+- A misplaced break goes unnoticed because a flagged row of its adult's could cover it, as when a shift's
+  time is blank.
+- The table is stricter for older children, so a newborn isn't the worst case.
 
-**A correction can still bring a shortage to light,** so audit again after each. The worst case covers
-only the rows that are there, on their own dates. The audit doesn't guess at:
-- a row that's missing, such as the second half of a stay past midnight, or a room's whole sheet
-- a wrong date or room, a row under someone else's name, or any mistake that leaves the records
-  looking right
-- a misplaced break that a flagged row of its adult's could cover, as when a shift's time is blank
-- a second child under a name that children.csv doesn't repeat
-- a ratio that's stricter for older children, where a newborn isn't the worst case
-
-**These aren't flagged, and can get an all-clear,** because the records could be right:
-- a stay that ends at `24:00`, with no row from `00:00` the next day
-- an evening time from 6:00 to 11:59 with no PM, or `01:00` typed for 1 PM
-- a misplaced break that falls between two of its adult's shifts, since some staff sign out for breaks
-- one adult under two spellings, such as Jose and José, who can then cover two rooms
-- a child's name or `none` given as an adult
-- a ratio table in years, which are taken as months
-- records in any other file of the folder, such as `breaks (1).csv`, which go unread
-
-A missing file, broken CSV, a needed heading that's missing or repeated, a numbered time heading, an
-unusable ratio table, or a row with no date, name or room stops the audit, and what to correct is listed.
-
-## Which shortages are real
+## Telling which shortages are real
 Assuming the worst can turn a few blank cells into hours of shortages. To tell those from the real ones,
 add `--triage`, before or after the folder. The exit code is the same.
 
@@ -149,8 +161,8 @@ The rows are those of everyone who could be in the room then, except adults who 
 "Check first" totals the time in doubt for which each row is to be checked, over all rooms. A confirmed
 stretch's figures are still the worst case.
 
-Everything else is taken as written, including a table that's stricter for older children. **A missing
-row, or a mistake in anything taken as written, can still undo a confirmed shortage.**
+Everything else is taken as written, including a table that's stricter for older children. So a missing
+row, or a mistake in anything taken as written, can still undo a confirmed shortage.
 
 ## Reporting on one room
 Add `--room NAME` once, before or after the folder, with or without `--triage`. NAME matches as names
@@ -168,21 +180,24 @@ Correct the 1 problem in the records and audit again, as the result may change.
 ```
 
 The whole center is still audited, and whatever stops that stops this too. Only this room's shortages are
-shown and counted. A problem on a row of attendance.csv or staff.csv that names another room is listed if:
-- that row's person has a row for this room, in the same file and on the same date, as Jon does here
-- it's about a child's missing or too late birth date, which makes them a newborn for a stay in this room
-  on any date
-- it's about a room that staff.csv never names, which could be this room misspelled
+shown and counted. A problem on a row of attendance.csv or staff.csv that names another room is listed in
+three cases:
+- That row's person has a row for this room, in the same file and on the same date, as Jon does here.
+- It's about a child's missing or too late birth date, which makes them a newborn for a stay in this room
+  on any date.
+- It's about a room that staff.csv never names, which could be this room misspelled.
 
 Otherwise it's left out, as another room's "Is a sheet missing?" always is, and the report's last line
 says how many were. All other problems are listed. The exit code goes by what's shown, so it's 3 here.
 
-## What's proved, and what's tested
+## What's proved, and what's only tested
 The proofs start from the rows once they've been read, and end before the report is printed. **Reading
-the files and printing the report are only tested.**
+the files and printing the report are only tested.** `stet prove` checks the proofs, and
+`stet test --scripts` runs the tests.
 
-**Proved of shortages,** with the assumptions under "Missing and contradictory records". src/rules.stet
-states the rules, and src/harms.stet what must never happen.
+### Proved
+**Shortages** are judged with the assumptions under "Missing and contradictory records". src/rules.stet
+states the rules, and src/harms.stet states what must never happen.
 - On each date with attendance, every second when a room had too few adults is in a shortage, and no
   other second is. No shortage is a mere instant, and a handoff at one instant leaves no gap.
 - The figures for each part of a shortage hold throughout it: the number of children, the number of
@@ -197,7 +212,7 @@ states the rules, and src/harms.stet what must never happen.
   adult who is surely in the room, in no other, and not on a break is counted.
 - If the ratios never tighten with age, a room that passes meets the ratio of every child in it.
 
-**Proved of doubtful rows.**
+**Doubtful rows** are flagged as follows.
 - A row is trusted just if both times can be read and the second isn't before the first. Any other covers
   all of its day that it could mean, and is flagged.
 - If any row is doubtful in that way, the whole center's audit has at least one problem. That it has one
@@ -209,39 +224,39 @@ states the rules, and src/harms.stet what must never happen.
 - Without `--room`, the exit code is 0 just if there's no shortage and no problem, and 1 just if there's
   a shortage.
 
-**Proved of `--triage`.** src/outcomes.stet states the ways that the doubts may turn out.
+**With `--triage`,** src/outcomes.stet states the ways that the doubts may turn out.
 - However they turn out, the room is short at every second of a confirmed stretch.
 - Every shortage is kept. Each of its seconds is in exactly one of its stretches, and no other second is.
 - Every stretch in doubt has at least one row to check.
 
-**Proved of `--room`, once the room is found.**
+**With `--room`,** the proofs start once the room is found.
 - All of that room's shortages are kept unchanged, and no other room's is.
 - A problem is left out just where "Reporting on one room" says, and is then counted. So none is left out
   that's on a row of someone who is in the room that day, except another room's missing sheet.
 - The exit code is 1 just if the room has a shortage. It's 0 just if it has none, and every problem is one
   that's left out.
 
-**Checked whenever a time is read:** it isn't past the end of its day.
+That a time isn't past the end of its day is checked whenever one is read.
 
-**Only tested:**
-- Reading: the CSV and its headings, that none of its rows is left out, the ratio table, the text of
-  dates and times, which times need AM or PM, how long each day is, which names are the same, and
-  counting a repeated name's listings and keeping its latest birth date.
-- That names which really differ are never counted as one. The tests try Unicode's characters one by
-  one, short runs of words and marks, added text, and one changed letter in names of up to 80,000 letters.
-- Flagging the other problems, such as rows that contradict each other, a child who isn't in
-  children.csv, and a missing sheet.
-- That the mistakes in the table of missing and contradictory records don't hide a shortage. The tests
-  make up to one for each person, in records that are right, and expect a flag and a report at least as
-  bad as the true one.
-- Printing: that the report shows all that was found, its order, and which adults it names.
-- With `--triage`: that no moment in doubt could have been confirmed, that records with no problems leave
-  nothing in doubt, that a shortage is cut only where its verdict changes, which rows are to be checked,
-  and the totals. The tests compare the stretches with a model that settles the doubts in every way.
-- With `--room`: finding the room by its name, its spelling, the refusals, and that each problem has the
-  line of its own row, and is marked rightly as about a birth date, a missing sheet or a room's name.
-- That the order of the rows never changes the exit code, with or without `--room`.
+### Only tested
+- **The files** are read rightly, with no row left out. That covers the CSV, its headings, the ratio table,
+  dates and times, which times need AM or PM, each day's length, which names are the same, and a repeated
+  name's count and latest birth date.
+- **Names** that really differ are never counted as one. The tests try each Unicode character, short runs
+  of words and marks, added text, and one changed letter in names of up to 80,000 letters.
+- **Other problems** are flagged, such as contradictory rows, an unlisted child and a missing sheet.
+- **The mistakes in the table** of missing and contradictory records don't hide a shortage. The tests make
+  up to one for each person, and expect a flag and a report at least as bad as the true one.
+- **The report** shows all that was found, in order, and names the right adults.
+- **With `--triage`,** no moment in doubt could have been confirmed, records with no problems leave nothing
+  in doubt, a shortage is cut only where its verdict changes, and the rows to check and the totals are right.
+- **With `--room`,** the room is found and spelled rightly, or refused. Each problem has its own row's
+  line, and is marked rightly as about a birth date, a missing sheet or a room's name.
+- **The order of the rows** never changes the exit code, with or without `--room`.
 
-The tests also compare the audit of generated files with a plain model, to the second, including on the
-days when the clocks change. Five years of 320 children take about two seconds. The time grows with the
-square of one room's rows for one day, so 20,000 of those take half a minute, or a minute with `--triage`.
+The tests also compare the audit of generated files with a plain model, to the second, even on days when
+the clocks change, and the triage with a model that settles the doubts in every way.
+
+## How long it takes
+Five years of 320 children take about two seconds. The time grows with the square of one room's rows for
+one day, so 20,000 of those take half a minute, or a minute with `--triage`.

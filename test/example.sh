@@ -14,6 +14,17 @@ code=0
 [ "$code" = 3 ]
 sed -n '/^```text$/,/^```$/p' "$project/README.md" | sed '/^```/d' | diff - report
 
+# A file that's a link to outside the folder stops the audit.
+mkdir linked
+cp "$project"/example/*.csv linked
+mv linked/breaks.csv .
+ln -s ../breaks.csv linked/breaks.csv
+code=0
+"$PROGRAM" linked > report 2> error || code=$?
+[ "$code" = 2 ]
+[ ! -s report ]
+grep -q breaks.csv error
+
 # A report that couldn't be written mustn't pass for an audit.
 if [ -c /dev/full ]; then
   code=0
